@@ -96,6 +96,12 @@ pub fn Unrounded.leading_place(self, base: Base) -> Int {
   @exponent + base.digit_count(@digits) - 1
 }
 
+// Whether a number that isn't zero is a whole multiple of base^place.
+pub fn Unrounded.is_multiple(self, base: Base, place: Int) -> Bool {
+  if @has_tail or place > @leading_place(base) { return false }
+  place <= @exponent or @digits % base.power(place - @exponent) == 0
+}
+
 // Rounds to a multiple of base^place. A number that has a tail needs a digit below that place.
 pub fn Unrounded.round_at(self, base: Base, place: Int, rounding: Rounding) -> Unrounded {
   require not @has_tail or place > @exponent

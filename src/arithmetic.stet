@@ -1,0 +1,130 @@
+// A software float. An operation fills a wide register, and `store` then rounds that and applies
+// the rule for underflow.
+import ./digits { Base, Float, Rounding, Unrounded, zero }
+
+// How many digits of the smaller operand the adder keeps, below the larger one's last digit.
+pub table Guard | word: Str | count: Int {
+  no_digits     | "0"       | 0
+  one           | "1"       | 1
+  two           | "2"       | 2
+  three         | "3"       | 3
+  // Two digits, and a note of whether any more were lost, round just as the exact sum would.
+  exact         | "exact"   | 2
+}
+
+pub table Underflow | meaning: Str {
+  flush             | "becomes 0"
+  gradual           | "loses digits one by one"
+  error             | "is an error"
+}
+
+// Every candidate holds the whole numbers up to this exactly, so questions are built from them.
+pub const max_small_integer = 1000
+
+// The product of two significands, with a digit to spare, has to fit in an i128.
+const max_significand = 1 << 60
+
+// This takes in the 11-bit exponents of binary machines, and the 1e-999 of decimal ones.
+pub const lowest_min_exponent = -1100
+
+pub type Digits = Int where 1 <= it <= 60
+pub type MinExponent = Int where lowest_min_exponent <= it <= 0
+
+pub fn is_precision(base: Base, count: Int) -> Bool {
+  base.digit_count(max_small_integer - 1) <= count < base.digit_count(max_significand)
+}
+
+pub data Arithmetic {
+  base: Base,
+  digits: Digits,
+  guard: Guard,
+  rounding: Rounding,
+  underflow: Underflow,
+  // The smallest number that has all its digits is base^min_exponent.
+  min_exponent: MinExponent,
+}
+
+pub type Operator = add | subtract | multiply | divide
+
+// Returns none for a division by zero.
+pub fn Arithmetic.operate(self, left: Float, operator: Operator, right: Float) -> Unrounded? {
+  match operator {
+    :add => @sum(left, right)
+    :subtract => @sum(left, right.negated())
+    :multiply => signed(left.significand * right.significand, left.exponent + right.exponent)
+    :divide => if right == zero { none } else { @quotient(left, right) }
+  }
+}
+
+fn signed(number: i128, exponent: Int) -> Unrounded {
+  Unrounded { is_negative: number < 0, digits: number.abs(), exponent }
+}
+
+fn Arithmetic.sum(self, left: Float, right: Float) -> Unrounded {
+  if left == zero { return signed(right.significand, right.exponent) }
+  if right == zero { return signed(left.significand, left.exponent) }
+
+  (large, small) = if left.exponent >= right.exponent { (left, right) } else { (right, left) }
+  guard_unit = @base.power(@guard.count)
+
+  // A shift past the end of the register loses everything, however long it is.
+  shift_unit = @base.power(min(large.exponent - small.exponent, @digits + @guard.count))
+  widened = small.significand * guard_unit
+  aligned = widened / shift_unit
+  total = signed(large.significand * guard_unit + aligned, large.exponent - @guard.count)
+  if @guard is not :exact or aligned * shift_unit == widened { return total }
+
+  // If the digits that were lost should have been subtracted, they borrow from the last one.
+  borrow = if (small.significand < 0) == total.is_negative { 0 } else { 1 }
+  Unrounded { ..total, digits: total.digits - borrow, has_tail: true }
+}
+
+// The quotient has at least one digit more than the arithmetic keeps.
+fn Arithmetic.quotient(self, left: Float, right: Float) -> Unrounded {
+  dividend = left.significand * @base.power(@digits + 1)
+  whole = dividend / right.significand
+  Unrounded {
+    ..signed(whole, left.exponent - right.exponent - @digits - 1),
+    has_tail: whole * right.significand != dividend,
+  }
+}
+
+// A result, which is none for an error. It would be the same with any lower min_exponent, as far
+// as `same_down_to`. That lets one calculation speak for hundreds of candidates.
+pub data Outcome { value: Float?, same_down_to: MinExponent = lowest_min_exponent }
+
+pub fn Arithmetic.store(self, number: Unrounded) -> Outcome {
+  claim result.same_down_to <= @min_exponent
+
+  if @underflow is :gradual { return @store_gradually(number) }
+
+  rounded = number.round_to(@base, @digits, @rounding)
+  leading = rounded.exponent + @digits - 1
+  if rounded == zero or leading >= @min_exponent { return Outcome { value: rounded } }
+
+  Outcome {
+    value: if @underflow is :flush { zero } else { none },
+    same_down_to: max(leading + 1, lowest_min_exponent),
+  }
+}
+
+// The exponent of the smallest number above zero.
+pub fn Arithmetic.smallest_place(self) -> Int {
+  if @underflow is :gradual { @min_exponent - @digits + 1 } else { @min_exponent }
+}
+
+fn Arithmetic.store_gradually(self, number: Unrounded) -> Outcome {
+  leading = number.leading_place(@base)
+  if number.digits == 0 or leading >= @min_exponent {
+    return Outcome { value: number.round_to(@base, @digits, @rounding) }
+  }
+
+  place = @smallest_place()
+  value = number.round_at(@base, place, @rounding).round_to(@base, @digits, :chop)
+  if number.is_multiple(@base, place) { return Outcome { value } }
+
+  // What's two places below the smallest number is less than half of it, and so rounds alike.
+  is_far_below = value == zero and leading + 2 <= place
+  same_down_to = if is_far_below { leading + @digits + 1 } else { @min_exponent }
+  Outcome { value, same_down_to: max(same_down_to, lowest_min_exponent) }
+}

@@ -1,0 +1,88 @@
+import random
+
+const three_digits = Arithmetic {
+  base: :decimal,
+  digits: 3,
+  guard: :exact,
+  rounding: :half_even,
+  underflow: :gradual,
+  min_exponent: -9,
+}
+
+fn float(significand: Int, exponent: Int) -> Float { Float { significand, exponent } }
+
+fn Arithmetic.result(self, left: Float, operator: Operator, right: Float) -> Float? {
+  @store(try @operate(left, operator, right)).value
+}
+
+test "10.1 - 9.93 needs a guard digit" {
+  (left, right) = (float(101, -1), float(993, -2))
+  expect Arithmetic { ..three_digits, guard: :no_digits }.result(left, :subtract, right)
+    == float(200, -3)
+  expect Arithmetic { ..three_digits, guard: :one }.result(left, :subtract, right) == float(170, -3)
+}
+
+test "a chopped 1 - 0.00001 shows how far the adder looks" {
+  results = Guard.all.map(guard => {
+    arithmetic = Arithmetic { ..three_digits, guard, rounding: :chop }
+    arithmetic.result(float(100, -2), :subtract, float(100, -7))?.significand else 0
+  })
+
+  expect results == [100, 100, 100, 999, 999]
+}
+
+test "the three kinds of underflow, and a division by zero" {
+  (smallest, third) = (float(100, -11), float(333, -3))
+  expect three_digits.result(smallest, :multiply, third) == float(330, -12)
+  expect Arithmetic { ..three_digits, underflow: :flush }.result(smallest, :multiply, third) == zero
+  expect Arithmetic { ..three_digits, underflow: :error }.result(smallest, :multiply, third) is none
+  expect three_digits.result(third, :divide, zero) is none
+}
+
+// Favors the runs of high and low digits that make carries and ties.
+fn draw_float(edit rng: random.Rng, arithmetic: Arithmetic, leading: Int) -> Float {
+  radix = arithmetic.base.radix
+  var significand = i128(rng.between(1, radix - 1))
+  for _ in 1..arithmetic.digits {
+    significand = significand * radix + [0, 0, radix / 2, radix - 1, rng.below(radix)][rng.below(5)]
+  }
+
+  sign = if rng.chance(0.5) { -1 } else { 1 }
+  Float { significand: significand * sign, exponent: leading - arithmetic.digits + 1 }
+}
+
+fn to_f64(number: Float) -> F64 { F64(Int(number.significand)) * F64(2).powi(number.exponent) }
+
+test "24 bits agree with the processor's floats" (seed: Int) {
+  single = Arithmetic { ..three_digits, base: :binary, digits: 24, min_exponent: -126 }
+  var rng = random.new(seed)
+  for _ in 0..100 {
+    leading = rng.between(-80, 0)
+    left = draw_float(edit rng, single, leading)
+    right = draw_float(edit rng, single, leading + rng.between(-30, 30))
+    (x, y) = (F32(to_f64(left)), F32(to_f64(right)))
+    results = Operator.all.filter_map(operator => single.result(left, operator, right))
+    expect results.map(to_f64) == [F64(x + y), F64(x - y), F64(x * y), F64(x / y)]
+  }
+}
+
+test "a result is the same as far down as it says" (
+  seed: Int,
+  base: Base,
+  guard: Guard,
+  rounding: Rounding,
+  underflow: Underflow,
+) {
+  var rng = random.new(seed)
+  digits = rng.between(base.digit_count(999), base.digit_count(max_significand) - 1)
+  arithmetic = Arithmetic { base, digits, guard, rounding, underflow, min_exponent: 0 }
+  for operator in Operator.all {
+    left = draw_float(edit rng, arithmetic, -rng.below(digits + 3))
+    right = draw_float(edit rng, arithmetic, -rng.below(digits + 3))
+    outcome = arithmetic.store(arithmetic.operate(left, operator, right) else panic("no zero"))
+    for min_exponent in max(outcome.same_down_to, -3 * digits - 9)..0 {
+      expect Arithmetic { ..arithmetic, min_exponent }.result(left, operator, right)
+        == outcome.value
+    }
+  }
+}
