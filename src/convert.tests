@@ -1,0 +1,32 @@
+type Exponent = Int where -1200 <= it <= 1200
+type Count = Int where 1 <= it <= 12
+
+// Returns whole * base^exponent, times a constant that makes it a whole number.
+fn magnified(whole: i128, base: Base, exponent: Int) -> big.Integer {
+  big.Integer.from_i128(whole)
+    .mul(big.Integer.from_int(5).pow(8000 + base.fives * exponent))
+    .shl(16000 + base.twos * exponent)
+}
+
+test "the new digits are the number's first ones" (
+  whole: Int,
+  exponent: Exponent,
+  from: Base,
+  to: Base,
+  count: Count,
+) {
+  converted = convert(whole, exponent, from, to, count)
+  original = magnified(i128(whole).abs(), from, exponent)
+  below = magnified(converted.digits, to, converted.exponent)
+  above = magnified(converted.digits + 1, to, converted.exponent)
+  expect below.compare(original) <= 0 and original.compare(above) < 0
+  expect converted.has_tail == (below != original) and converted.is_negative == (whole < 0)
+  expect not converted.has_tail or to.digit_count(converted.digits) > count
+}
+
+test "a number of fifty digits keeps its tail" {
+  whole = big.Integer.from_int(10).pow(49).add_int(1)
+  converted = convert_big(whole, -49, :decimal, :binary, 4)
+  expect converted.round_to(:binary, 4, :ceiling).significand == 9
+  expect converted.round_to(:binary, 4, :floor).significand == 8
+}
