@@ -12,6 +12,12 @@ pub table Guard | word: Str | count: Int {
   exact         | "exact"   | 2
 }
 
+pub Guard is Shown, FromText {
+  misfit = "must be 0, 1, 2, 3 or exact"
+  fn text(self) -> Text { @word }
+  fn read(text: Str) -> Guard? { Guard.all.first_where(guard => guard.word == text) }
+}
+
 pub table Underflow | meaning: Str {
   flush             | "becomes 0"
   gradual           | "loses digits one by one"
