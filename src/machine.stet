@@ -11,6 +11,12 @@ pub fn Machine.answer(self, calculation: Calculation) -> Reading {
   @display.show(evaluate(@arithmetic, calculation).value, @arithmetic.base)
 }
 
+// Whether some of its numbers have more decimal digits than it can show.
+pub fn Machine.hides_digits(self) -> Bool {
+  base = @arithmetic.base
+  base.fives == 0 or base.fives * @arithmetic.digits > @display.width
+}
+
 // Every number that's keyed in, and every step's result, is rounded and may underflow.
 pub fn evaluate(unit: Arithmetic, calculation: Calculation) -> Outcome {
   var stack = List<Float>(), same_down_to = lowest_min_exponent

@@ -1,0 +1,103 @@
+// The candidates. There are tens of millions, so those that differ only in min_exponent are kept
+// together as a range, which is split when a calculation underflows for only a part of it.
+import parallel
+import ./arithmetic { Arithmetic, Guard, MinExponent, Underflow, is_precision, lowest_min_exponent }
+import ./calculation { Calculation }
+import ./digits { Base, Rounding }
+import ./display { Display, Reading, Shortening, Width }
+import ./machine { Machine, evaluate }
+
+// The machine `top`, and its like with each lower min_exponent as far as `lowest`.
+pub data Group { top: Machine, lowest: MinExponent }
+
+pub fn Group.highest(self) -> MinExponent { @top.arithmetic.min_exponent }
+
+pub fn Group.size(self) -> Int { @highest() - @lowest + 1 }
+
+pub fn Group.member(self, min_exponent: MinExponent) -> Machine {
+  Machine { ..@top, arithmetic: Arithmetic { ..@top.arithmetic, min_exponent } }
+}
+
+pub fn count(groups: [Group]) -> Int { groups.sum(group => group.size()) }
+
+// Every candidate that has one of these bases, and a display of this width.
+pub fn whole(bases: [Base], width: Width) -> List<Group> {
+  var groups = List<Group>()
+  for base in Base.all.filter(base => bases.has(base)) {
+    for digits in 1..=60 {
+      if is_precision(base, digits) { add_variants(edit groups, base, digits, width) }
+    }
+  }
+
+  groups
+}
+
+fn add_variants(edit groups: List<Group>, base: Base, digits: Int, width: Width) {
+  for guard in Guard.all {
+    for rounding in Rounding.all {
+      for underflow in Underflow.all {
+        for shortening in Shortening.all {
+          // Every candidate can hold the step between 1 and the next number above it.
+          min_exponent = if underflow is :gradual { 0 } else { 1 - digits }
+          top = Machine {
+            arithmetic: Arithmetic { base, digits, guard, rounding, underflow, min_exponent },
+            display: Display { width, shortening },
+          }
+
+          // A display that shows every digit never rounds, so there's only one kind of it.
+          if top.hides_digits() or shortening is :half_up {
+            groups.push(Group { top, lowest: lowest_min_exponent })
+          }
+        }
+      }
+    }
+  }
+}
+
+// Some neighboring candidates, which all show the same reading.
+pub data Part { group: Group, reading: Reading }
+
+// Divides the group by what its members answer, from the highest min_exponent down.
+pub fn Group.split(self, calculation: Calculation) -> List<Part> {
+  var parts = List<Part>(), highest: Int = @highest()
+  while highest >= @lowest {
+    top = @member(highest)
+    outcome = evaluate(top.arithmetic, calculation)
+    lowest = max(outcome.same_down_to, @lowest)
+    reading = top.display.show(outcome.value, top.arithmetic.base)
+    if parts.last()?.reading == reading {
+      parts[parts.size - 1].group.lowest = lowest
+    } else {
+      parts.push(Part { group: Group { top, lowest }, reading })
+    }
+
+    highest = lowest - 1
+  }
+
+  parts
+}
+
+// What the device showed for a calculation.
+pub data Answer { calculation: Calculation, reading: Reading }
+
+// Keeps exactly the candidates that give this answer.
+pub fn narrow(groups: [Group], answer: Answer) -> List<Group> {
+  kept = parallel.map(groups, group => {
+    parts = group.split(answer.calculation)
+    parts.filter(part => part.reading == answer.reading).map(part => part.group)
+  })
+
+  kept.flat_map(some_groups => some_groups)
+}
+
+// Counts the candidates that give each reading.
+pub fn tally(groups: [Group], calculation: Calculation) -> Map<Reading, Int> {
+  var counts = Map<Reading, Int>()
+  for group in groups {
+    for part in group.split(calculation) {
+      counts.get_or_insert(part.reading, 0) += part.group.size()
+    }
+  }
+
+  counts
+}

@@ -1,0 +1,62 @@
+import ./samples { double, hp, parsed, pocket, system_360 }
+
+fn members(groups: [Group]) -> List<Machine> {
+  groups.flat_map(
+    group => List.filled_by(group.size(), below => group.member(group.highest() - below))
+  )
+}
+
+test "the family has each well-known machine once" {
+  device = each(hp, pocket, system_360, double)
+  groups = whole(Base.all, device.display.width)
+  limit = device.arithmetic.min_exponent
+  homes = groups.filter(group => group.member(limit) == device)
+  expect homes.size == 1 and homes[0].lowest <= limit <= homes[0].highest()
+}
+
+test "the family's size" {
+  // Six bases have 131 precisions, and a display of ten shows every digit of 12 of them.
+  expect whole(Base.all, 10).size == (131 * 3 - 12 * 2) * 5 * 6 * 3
+
+  // The 16 decimal precisions have 1,101 ranges each. Without gradual underflow, p digits lose
+  // p - 1.
+  expect count(whole([:decimal, :decimal], 18)) == 5 * 6 * (16 * 3 * 1101 - 2 * 152)
+}
+
+table Probe | text: Str {
+  cancel    | "(4/3 - 1)*3 - 1"
+  shrink    | "-2/999/997/991/983/977"
+  recover   | "1e-7*1e-9/1e-9 + 2^-20*2^-30/2^-30"
+  subtract  | "1.0001e-9 - 1e-9"
+  by_zero   | "1/(2e-8/3e4) + 1/(1 - 1/3*3)"
+}
+
+test "narrowing keeps just the candidates that give the answer, tried one by one" (
+  base: Base,
+  precision: u8,
+  variant: u16,
+  probe: Probe,
+  chosen: u8,
+) {
+  precisions = List.filled_by(61, digits => digits).filter(digits => is_precision(base, digits))
+  var variants = List<Group>()
+  add_variants(edit variants, base, precisions[Int(precision) % precisions.size], 8)
+  groups = [0, 1, 2].map(step => {
+    Group { ..variants[(Int(variant) + 31 * step) % variants.size], lowest: -70 }
+  })
+
+  everyone = members(groups)
+  calculation = parsed(probe.text)
+  reading = everyone[Int(chosen) % everyone.size].answer(calculation)
+  agreeing = everyone.filter(candidate => candidate.answer(calculation) == reading)
+  expect members(narrow(groups, Answer { calculation, reading })) == agreeing
+
+  counts = tally(groups, calculation)
+  expect counts.get(reading) == agreeing.size and counts.values().sum() == everyone.size
+}
+
+test "a product at the end of the range splits off the last candidate" {
+  group = Group { top: hp, lowest: -1100 }
+  sizes = group.split(parsed("1e-550*1e-550")).map(part => (part.reading.text(), part.group.size()))
+  expect sizes == [("0", 1001), ("1e-1100", 1)]
+}
