@@ -1,7 +1,10 @@
 // Machines and calculations that several modules' tests use.
+import random
 import ./arithmetic { Arithmetic }
 import ./calculation { Calculation }
 import ./display { Display }
+import ./digits { Base }
+import ./family { Group }
 import ./machine { Machine }
 
 pub fn parsed(text: Str) -> Calculation {
@@ -54,4 +57,23 @@ pub const double = Machine {
     min_exponent: -1022,
   },
   display: Display { width: 17, shortening: :half_even },
+}
+
+// A part of the family that's quick to search: the device's base, and its precision or one more.
+pub fn near(device: Machine) -> List<Group> {
+  groups = family.whole([device.arithmetic.base], device.display.width)
+  groups.filter(group => 0 <= group.top.arithmetic.digits - device.arithmetic.digits <= 1)
+}
+
+pub fn has_machine(groups: [Group], device: Machine) -> Bool {
+  limit = device.arithmetic.min_exponent
+  groups.any(group => group.lowest <= limit <= group.highest() and group.member(limit) == device)
+}
+
+// Any member of the family, though often one at an end of the range of exponents.
+pub fn draw_machine(edit rng: random.Rng) -> Machine {
+  groups = family.whole([Base.all[rng.below(Base.all.size)]], rng.between(3, 30))
+  group = groups[rng.below(groups.size)]
+  limits = [group.highest(), group.highest() - 9, rng.between(group.lowest, group.highest()), -1100]
+  group.member(limits[rng.below(limits.size)])
 }

@@ -1,0 +1,52 @@
+import random
+import ./convert { convert_big }
+import ./digits { Base }
+import ./family { Answer }
+import ./machine { Machine }
+import ./samples { double, draw_machine, has_machine, hp, near, pocket, system_360 }
+
+// Whether the machine with the least range in the group takes each number in unchanged.
+fn holds_every_number(group: Group, question: Calculation) -> Bool {
+  unit = group.top.arithmetic
+  question.steps.all(step => {
+    :enter(number) = step else return true
+    keyed = convert_big(number.whole, number.exponent, number.base, unit.base, unit.digits)
+    leading = keyed.leading_place(unit.base)
+    keyed.is_multiple(unit.base, max(leading - unit.digits + 1, unit.smallest_place()))
+  })
+}
+
+// Asks until nothing divides the candidates, and returns those that are left.
+fn interrogate(device: Machine) -> List<Group> {
+  var groups = near(device), asked = 0
+  while best_division(groups, []) is some(question) {
+    expect groups.all(group => holds_every_number(group, question))
+    before = family.count(groups)
+    groups =
+      family.narrow(groups, Answer { calculation: question, reading: device.answer(question) })
+    asked += 1
+    expect family.count(groups) < before and asked <= 20
+  }
+
+  groups
+}
+
+test "a well-known machine is singled out" {
+  device = each(hp, pocket, system_360, double)
+  expect interrogate(device) == [Group { top: device, lowest: device.arithmetic.min_exponent }]
+}
+
+test "the device is never eliminated" (seed: Int) {
+  var rng = random.new(seed)
+  device = draw_machine(edit rng)
+  expect has_machine(interrogate(device), device)
+}
+
+test "a skipped question gives way to the next best" {
+  groups = near(hp)
+  first = best_division(groups, []) else panic("these can be divided")
+  second = best_division(groups, [first.text]) else panic("in more than one way")
+  expect second.text != first.text and pairs_left(groups, first) <= pairs_left(groups, second)
+}
+
+test "there's nothing to ask about no candidates" { expect best_division([], []) is none }

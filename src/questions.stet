@@ -1,0 +1,151 @@
+// Builds the calculations that are worth asking. Every number in one is held exactly by every
+// remaining candidate, so it doesn't matter how the device converts what's keyed in. Most end by
+// subtracting what the result would be without rounding, which brings hidden digits into view.
+import ./arithmetic { max_small_integer }
+import ./digits { Base }
+import ./display { Width, format_decimal }
+import ./family { Group }
+
+// Each leaves the rounding error of one division, which is a few units in the last place. The
+// quotients lie between different powers of 2 and of 10, since that's what tells the bases apart.
+const for_any_base: List<Text> = [
+  "(4/3 - 1)*3 - 1",
+  "(8/3 - 2)*3 - 2",
+  "(-10/7 + 1)*7 + 3",
+  "(30/7 - 4)*7 - 2",
+  "(-80/9 + 8)*9 + 8",
+  "(200/13 - 15)*13 - 5",
+  "(-400/11 + 36)*11 + 4",
+  "(900/7 - 128)*7 - 4",
+]
+
+// The most factors that a person should have to multiply, to reach a small number.
+const max_factors = 4
+
+// The deepest digit that a question looks at, below a result's last one.
+const guard_depth = 4
+
+// Writes numbers for candidates that share a base, and all hold base^safe_place.
+data Keypad { base: Base, safe_place: Int }
+
+fn shared_keypad(groups: [Group]) -> Keypad? {
+  base = (try groups.first()).top.arithmetic.base
+  if groups.any(group => group.top.arithmetic.base != base) { return none }
+  Keypad { base, safe_place: try groups.map(group => group.top.arithmetic.smallest_place()).max() }
+}
+
+// Writes multiple * base^place. If it's too small to be safe, it's a product of safe numbers.
+fn Keypad.number(self, multiple: Int, place: Int) -> Text {
+  if place < @safe_place {
+    return "{@number(multiple, @safe_place)}*{@number(1, place - @safe_place)}"
+  }
+
+  if 0 <= place < 10 and multiple * @base.power(place) <= max_small_integer {
+    return "{multiple * @base.power(place)}"
+  }
+
+  if @base.fives > 0 { return format_decimal(multiple, place * @base.fives) }
+  if multiple == 1 { "{@base}^{place}" } else { "{multiple}*{@base}^{place}" }
+}
+
+pub fn build(groups: [Group]) -> List<Text> {
+  keypad = shared_keypad(groups) else return for_any_base
+  precisions = Set.of(groups.map(group => group.top.arithmetic.digits)).keys()
+  for_any_base
+    + for_underflow(keypad, groups)
+    + for_display(keypad, groups[0].top.display.width)
+    + if precisions is [digits] { for_adder(keypad, digits) } else { [] }
+}
+
+// Products that may underflow, spread over the places where they first might.
+fn for_underflow(keypad: Keypad, groups: [Group]) -> List<Text> {
+  safe = keypad.safe_place
+  deepest = groups.map(group => group.member(group.lowest).arithmetic.smallest_place()).min()
+  choices = safe - (deepest else panic("there's a candidate")) + 1
+  smallest = keypad.number(1, safe)
+  var questions: List<Text> = ["{smallest}*5/7", "{smallest}*5/3", "{smallest}*4/3"]
+  for place in quarters(safe, choices) {
+    product = keypad.number(1, max(place, max_factors * safe))
+    questions.extend([product, "{product}/3"])
+  }
+
+  // Each term is the smallest safe number again, unless it was lost on the way.
+  terms = quarters(safe, min(choices, -safe)).map(place => {
+    factor = keypad.number(1, place - safe)
+    "{smallest}*{factor}/{factor}"
+  })
+
+  questions + [terms.join(" + ")]
+}
+
+// The places that cut `count` places, from `top` down, into quarters.
+fn quarters(top: Int, count: Int) -> List<Int> {
+  var places = [1, 2, 3].map(quarter => top - max(quarter * count / 4, 1))
+  places.dedup()
+  places
+}
+
+// Numbers that are too long for the display, and some that are halfway between two readings.
+fn for_display(keypad: Keypad, width: Width) -> List<Text> {
+  base = keypad.base
+  if base.fives > 0 {
+    place = (1 - width).floor_div(base.fives)
+    return ["200/3", "10 + {keypad.number(5 * 10.pow(1 - width - place * base.fives), place)}"]
+  }
+
+  // 2^-n has the decimal digits of 5^n, which end in 25, and 1 + 2^-n has n + 1 digits.
+  var halvings = 1, fives = i128(5)
+  while Base.decimal.digit_count(fives) <= width {
+    halvings += 1
+    fives *= 5
+  }
+
+  ["2/3", power_of_two(keypad, -halvings), "1 + {power_of_two(keypad, -width)}"]
+    + [3, 5, 7, 9].map(multiple => keypad.number(multiple, keypad.safe_place))
+}
+
+fn power_of_two(keypad: Keypad, exponent: Int) -> Text {
+  keypad.number(1 << exponent.floor_mod(keypad.base.twos), exponent.floor_div(keypad.base.twos))
+}
+
+// Sums whose results depend on digits below the last one.
+fn for_adder(keypad: Keypad, digits: Int) -> List<Text> {
+  // Where small numbers might underflow, the whole sum is moved up by this many places.
+  lift = max(keypad.safe_place + digits + guard_depth, 0)
+  one = keypad.number(1, lift)
+  three = keypad.number(3, lift)
+  var questions = List<Text>()
+  for terms in small_terms(keypad, lift + keypad.base.digit_count(3) - digits) {
+    (added, subtracted) = (terms.join(" + "), terms.join(" - "))
+    questions.extend([
+      "{three} + {added} - {three}",
+      "{three} - {subtracted} - {three}",
+      "-{three} + {added} + {three}",
+      "-{three} - {subtracted} + {three}",
+    ])
+  }
+
+  // A difference that's just below 1 has room for one of the guard digits.
+  for terms in small_terms(keypad, lift - digits) {
+    questions.push("{one} - {terms.join(" - ")} - {one}")
+  }
+
+  // A carry pushes a digit out, which has to be rounded even with no guard digits.
+  radix = keypad.base.radix
+  (almost, carried) = (keypad.number(radix - 1, lift), keypad.number(radix, lift))
+  for multiple in [1, radix / 2, 3 * radix / 2] {
+    questions.push("{one} + {keypad.number(multiple, lift + 1 - digits)} + {almost} - {carried}")
+  }
+
+  questions
+}
+
+// Lists of terms to apply to a number whose last digit is at `last`. A term only has its full
+// effect if the adder looks deep enough, so a list of several counts the guard digits.
+fn small_terms(keypad: Keypad, last: Int) -> List<List<Text>> {
+  half = keypad.number(keypad.base.radix / 2, last - 1)
+  specks = List.filled_by(guard_depth, depth => keypad.number(1, last - 1 - depth))
+  over_half = specks.map(speck => "({half} + {speck})")
+  singles = specks + over_half + [half, keypad.number(3 * keypad.base.radix / 2, last - 1)]
+  singles.map(term => [term]) + [specks, over_half, copy over_half[1..]]
+}
