@@ -20,13 +20,13 @@ pub fn Group.member(self, min_exponent: MinExponent) -> Machine {
 
 pub fn count(groups: [Group]) -> Int { groups.sum(group => group.size()) }
 
-// Every candidate that has one of these bases, and a display of this width.
-pub fn whole(bases: [Base], width: Width) -> List<Group> {
+// Every candidate that has a display of this width.
+pub fn whole(width: Width) -> List<Group> { Base.all.flat_map(base => in_base(base, width)) }
+
+pub fn in_base(base: Base, width: Width) -> List<Group> {
   var groups = List<Group>()
-  for base in Base.all.filter(base => bases.has(base)) {
-    for digits in 1..=60 {
-      if is_precision(base, digits) { add_variants(edit groups, base, digits, width) }
-    }
+  for digits in 1..=60 {
+    if is_precision(base, digits) { add_variants(edit groups, base, digits, width) }
   }
 
   groups

@@ -8,7 +8,7 @@ fn members(groups: [Group]) -> List<Machine> {
 
 test "the family has each well-known machine once" {
   device = each(hp, pocket, system_360, double)
-  groups = whole(Base.all, device.display.width)
+  groups = whole(device.display.width)
   limit = device.arithmetic.min_exponent
   homes = groups.filter(group => group.member(limit) == device)
   expect homes.size == 1 and homes[0].lowest <= limit <= homes[0].highest()
@@ -16,11 +16,11 @@ test "the family has each well-known machine once" {
 
 test "the family's size" {
   // Six bases have 131 precisions, and a display of ten shows every digit of 12 of them.
-  expect whole(Base.all, 10).size == (131 * 3 - 12 * 2) * 5 * 6 * 3
+  expect whole(10).size == (131 * 3 - 12 * 2) * 5 * 6 * 3
 
   // The 16 decimal precisions have 1,101 ranges each. Without gradual underflow, p digits lose
   // p - 1.
-  expect count(whole([:decimal, :decimal], 18)) == 5 * 6 * (16 * 3 * 1101 - 2 * 152)
+  expect count(in_base(:decimal, 18)) == 5 * 6 * (16 * 3 * 1101 - 2 * 152)
 }
 
 table Probe | text: Str {

@@ -2,11 +2,16 @@ import cli
 import io
 import system
 import ./calculation
+import ./evidence { Evidence }
+import ./family { Answer }
 import ./machine { Machine }
 import ./options { MachineOptions }
+import ./planner
+import ./report
 
 // Works out the arithmetic of a calculating device, and imitates it.
 type Command =
+  | simulate(MachineOptions)                           // question a simulated device
   | imitate(calculations: List<Text>, MachineOptions)  // do these, or each line of input
 
 Command is cli.Cli
@@ -30,8 +35,21 @@ fn imitate(device: Machine, calculations: [Text]) {
   })
 }
 
+// Only the device's answers, and the width of its display, reach the evidence.
+fn simulate_device(device: Machine) {
+  var evidence = Evidence.new(family.whole(device.display.width))
+  while planner.best_division(evidence.survivors, []) is some(question) {
+    reading = device.answer(question)
+    Console.print("{evidence.next_number}. {question.text} = {reading}")
+    evidence.add(Answer { calculation: question, reading })
+  }
+
+  Console.print(report.conclusion(evidence, true))
+}
+
 fn run(command: Command) -> u8 {
   match command {
+    :simulate(described) => simulate_device(described.machine())
     :imitate(calculations, described) => imitate(described.machine(), calculations)
   }
 

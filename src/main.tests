@@ -32,3 +32,12 @@ test "refuses a machine that's outside the family" with scenarios {
     expect refusal.exit_code == 2 and refusal.stdout == ""
   })
 }
+
+test "identifies a simulated device, from the whole family" with scenarios {
+  set_time_limit(120s)
+  with_tool(() => {
+    result = run_command("simulate {hp}")
+    expect result.exit_code == 0 and result.stdout.contains("One candidate is left")
+    expect result.stdout.contains("whatfloat imitate {hp}\n")
+  })
+}

@@ -37,3 +37,13 @@ pub fn MachineOptions.machine(self) -> Machine {
     display: Display { width: @display, shortening: @display_rounding },
   }
 }
+
+// The options that describe this machine.
+pub fn format(device: Machine) -> Text {
+  unit = device.arithmetic
+  shortening = device.display.shortening
+  "--base {unit.base} --digits {unit.digits} --guard {unit.guard} --rounding {unit.rounding.word}"
+    + " --underflow {unit.underflow.name} --min-exponent {unit.min_exponent}"
+    + " --display {device.display.width}"
+    + if shortening is :half_up { "" } else { " --display-rounding {shortening.rounding.word}" }
+}

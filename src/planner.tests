@@ -1,6 +1,5 @@
 import random
 import ./convert { convert_big }
-import ./digits { Base }
 import ./family { Answer }
 import ./machine { Machine }
 import ./samples { double, draw_machine, has_machine, hp, near, pocket, system_360 }

@@ -61,7 +61,7 @@ pub const double = Machine {
 
 // A part of the family that's quick to search: the device's base, and its precision or one more.
 pub fn near(device: Machine) -> List<Group> {
-  groups = family.whole([device.arithmetic.base], device.display.width)
+  groups = family.in_base(device.arithmetic.base, device.display.width)
   groups.filter(group => 0 <= group.top.arithmetic.digits - device.arithmetic.digits <= 1)
 }
 
@@ -72,7 +72,7 @@ pub fn has_machine(groups: [Group], device: Machine) -> Bool {
 
 // Any member of the family, though often one at an end of the range of exponents.
 pub fn draw_machine(edit rng: random.Rng) -> Machine {
-  groups = family.whole([Base.all[rng.below(Base.all.size)]], rng.between(3, 30))
+  groups = family.in_base(Base.all[rng.below(Base.all.size)], rng.between(3, 30))
   group = groups[rng.below(groups.size)]
   limits = [group.highest(), group.highest() - 9, rng.between(group.lowest, group.highest()), -1100]
   group.member(limits[rng.below(limits.size)])

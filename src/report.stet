@@ -1,0 +1,95 @@
+// What the program concludes.
+import unicode
+import ./arithmetic { Arithmetic }
+import ./digits { Float }
+import ./evidence { Entry, Evidence }
+import ./family
+import ./listing
+import ./machine { Machine }
+import ./options
+
+// Returns the first candidate that's left, if any is.
+pub fn imitation(evidence: Evidence) -> Machine? {
+  claim (result is none) == evidence.survivors.is_empty()
+  claim if result is some(device) { reproduces(device, evidence.entries) }
+
+  device = (try evidence.survivors.first()).top
+
+  // Narrowing deals in ranges, so this does each calculation again on the one machine.
+  if not reproduces(device, evidence.entries) { panic("a survivor gives every answer") }
+  device
+}
+
+fn reproduces(device: Machine, entries: [Entry]) -> Bool {
+  entries.all(entry => device.answer(entry.answer.calculation) == entry.answer.reading)
+}
+
+// `is_finished` says that the questions have run out, and weren't stopped early.
+pub fn conclusion(evidence: Evidence, is_finished: Bool) -> Text {
+  device = imitation(evidence) else return "No candidate gives all of these answers."
+  count = family.count(evidence.survivors)
+  heading = if count == 1 {
+    "One candidate is left:"
+  } else {
+    why = if is_finished { "the questions couldn't separate" } else { "haven't been separated yet" }
+    """
+      {count.with_commas()} candidates are left, which {why}.
+      A row stands for every combination of its choices.
+
+      {indent(listing.format(evidence.survivors))}
+
+      The imitation is the first of them:
+      """
+  }
+
+  """
+    {heading}
+
+    {indent(describe(device))}
+
+    It gives every answer that was supplied:
+
+    {indent(format_entries(evidence.entries))}
+
+    To run the imitation:
+
+      whatfloat imitate {options.format(device)}
+    """
+}
+
+fn indent(text: Str) -> Text { text.lines().map(line => "  {line}").join("\n") }
+
+fn format_entries(entries: [Entry]) -> Text {
+  if entries.is_empty() { return "(none)" }
+  entries.map(entry => "{entry.answer.calculation.text} = {entry.answer.reading}").join("\n")
+}
+
+fn describe(device: Machine) -> Text {
+  unit = device.arithmetic
+  smallest = device.display.show(Float { significand: 1, exponent: unit.min_exponent }, unit.base)
+  limit = "{unit.base}^{unit.min_exponent}"
+    + if unit.base.fives == 0 { " (about {smallest})" } else { "" }
+  shortening = if device.hides_digits() {
+    "rounded {device.display.shortening.rounding.meaning}"
+  } else {
+    "with none hidden"
+  }
+
+  rows: List<List<Text>> = [
+    ["Base", "{unit.base}"],
+    ["Precision", "{unit.digits} digits"],
+    ["Guard digits", describe_guard(unit)],
+    ["Rounding", unit.rounding.meaning],
+    ["Underflow", "a result below {limit} {unit.underflow.meaning}"],
+    ["Display", "{device.display.width} decimal digits, {shortening}"],
+  ]
+  unicode.format_table(rows, [])
+}
+
+fn describe_guard(unit: Arithmetic) -> Text {
+  match unit.guard {
+    :no_digits => "none"
+    :one | :two | :three => "{unit.guard}"
+    :exact => "enough to round every sum from its exact value"
+  }
+}
