@@ -2,21 +2,64 @@ import cli
 import io
 import system
 import ./calculation
-import ./evidence { Evidence }
-import ./family { Answer }
+import ./display { Width }
+import ./family
 import ./machine { Machine }
 import ./options { MachineOptions }
-import ./planner
-import ./report
+import ./session { Ending, Session }
 
 // Works out the arithmetic of a calculating device, and imitates it.
 type Command =
-  | simulate(MachineOptions)                           // question a simulated device
+  | ask(AskOptions)  // question a real device, whose answers you type
+  | simulate(MachineOptions)  // question a simulated device
   | imitate(calculations: List<Text>, MachineOptions)  // do these, or each line of input
+
+data AskOptions {
+  display: Width,  // how many significant decimal digits the device shows
+}
 
 Command is cli.Cli
 
 const exit_bad_input: u8 = 2
+
+table exit_code(ending: Ending) -> u8 {
+  :identified    => 0
+  :contradicted  => 1
+  :stopped_early => 3
+}
+
+fn ask(width: Width) -> Ending {
+  io.write_stdout("{session.instructions}\n")
+  var conversation = Session.new(family.whole(width), width), input = io.stdin()
+  is_echoed = Terminal.is_terminal(:input) and Terminal.is_terminal(:output)
+  loop {
+    io.write_stdout(conversation.prompt())
+    bytes = input.read_line() else {
+      io.write_stdout("\n")
+      break
+    }
+
+    line = bytes.utf8_lossy()
+    if not is_echoed { io.write_stdout("{line}\n") }
+    if line.trim() == "done" { break }
+    io.write_stdout(conversation.reply(line))
+  }
+
+  io.write_stdout(conversation.farewell())
+  conversation.ending()
+}
+
+// The session learns only what a user would tell it: the display's width, and each answer's text.
+fn simulate_device(device: Machine) -> Ending {
+  var conversation = Session.new(family.whole(device.display.width), device.display.width)
+  while conversation.question is some(question) {
+    line = device.answer(question).text()
+    io.write_stdout("{conversation.prompt()}{line}\n")
+    io.write_stdout(conversation.reply(line))
+  }
+
+  conversation.ending()
+}
 
 type BadCalculation { text: Text, problem: calculation.Problem }
 
@@ -35,25 +78,15 @@ fn imitate(device: Machine, calculations: [Text]) {
   })
 }
 
-// Only the device's answers, and the width of its display, reach the evidence.
-fn simulate_device(device: Machine) {
-  var evidence = Evidence.new(family.whole(device.display.width))
-  while planner.best_division(evidence.survivors, []) is some(question) {
-    reading = device.answer(question)
-    Console.print("{evidence.next_number}. {question.text} = {reading}")
-    evidence.add(Answer { calculation: question, reading })
-  }
-
-  Console.print(report.conclusion(evidence, true))
-}
-
 fn run(command: Command) -> u8 {
   match command {
-    :simulate(described) => simulate_device(described.machine())
-    :imitate(calculations, described) => imitate(described.machine(), calculations)
+    :ask(chosen) => exit_code(ask(chosen.display))
+    :simulate(described) => exit_code(simulate_device(described.machine()))
+    :imitate(calculations, described) => {
+      imitate(described.machine(), calculations)
+      0
+    }
   }
-
-  0
 }
 
 fn main() -> u8 {

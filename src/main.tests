@@ -41,3 +41,14 @@ test "identifies a simulated device, from the whole family" with scenarios {
     expect result.stdout.contains("whatfloat imitate {hp}\n")
   })
 }
+
+test "asks, and says what's known when the user stops" with scenarios {
+  set_time_limit(120s)
+  input = each("-3e-9\ndone\nunread\n", "-3e-9")
+  with_tool(() => {
+    result = run_command("ask --display 10", input: input)
+    expect result.exit_code == 3 and not result.stdout.contains("unread")
+    expect result.stdout.contains(" candidates:\n  (-10/7 + 1)*7 + 3 = -3e-9\n\nQuestion 2,")
+    expect result.stdout.contains("haven't been separated yet")
+  })
+}

@@ -1,0 +1,120 @@
+// The conversation. It takes the user's lines and returns text, and does no input or output.
+import ./calculation { Calculation, Problem }
+import ./display { Misread, Width, parse_reading }
+import ./evidence { Evidence }
+import ./family { Answer, Group }
+import ./planner
+import ./report
+
+pub const instructions = """
+  Do each calculation on the device, with * and / before + and -, and otherwise from left to right.
+  Build a power such as 2^-24 exactly, by halving and squaring, and not with a power key.
+  Type what the display shows in scientific mode, such as -3e-9, or one of these:
+
+    error                  the device showed an error
+    skip                   ask something else
+    CALCULATION = ANSWER   supply an answer of your own
+    drop N                 take back answer N
+    done                   stop, and say what's known
+  """
+
+pub type Session {
+  width: Width,
+  evidence: Evidence,
+  skipped: List<Text> = [],
+  // This is none once there's nothing more to ask.
+  pub readonly question: Calculation? = none,
+}
+
+pub type Ending = identified | contradicted | stopped_early
+
+pub fn Session.new(take candidates: List<Group>, width: Width) -> Session {
+  var session = Session { width, evidence: Evidence.new(candidates) }
+  session.plan()
+  session
+}
+
+fn Session.plan(edit self) {
+  @question = planner.best_division(@evidence.survivors, @skipped)
+}
+
+pub fn Session.prompt(self) -> Text {
+  if @ending() is :contradicted {
+    return "\nTake back a wrong answer with `drop N`, or type `done`: "
+  }
+
+  question = @question else return "\nType a calculation for the imitation, or `done`: "
+  count = family.count(@evidence.survivors).with_commas()
+  "\nQuestion {@evidence.next_number}, to divide {count} candidates:\n  {question.text} = "
+}
+
+// Returns whole lines, or nothing. A line that's refused changes nothing.
+pub fn Session.reply(edit self, line: Str) -> Text {
+  @obey(line.trim()) catch e {
+    match e {
+      Problem(problem) => "That isn't a calculation: {problem.message}.\n"
+      Misread(:not_a_number) =>
+        "Type a number, error, skip, drop N, done or CALCULATION = ANSWER.\n"
+      Misread(:too_many_digits) =>
+        "That's more than {@width} significant digits. If the device shows more, raise --display.\n"
+    }
+  }
+}
+
+fn Session.obey(edit self, line: Str) -> Text {
+  if line.is_empty() { return "" }
+  if line.strip_prefix("drop") is some(number) { return @drop_answer(number.trim()) }
+
+  if line.cut('=') is (asked, some(shown)) {
+    parsed = calculation.parse(asked)
+    return @record(Answer { calculation: parsed, reading: parse_reading(shown, @width) })
+  }
+
+  question = @question else return @calculate(line)
+  if line == "skip" {
+    @skipped.push(question.text)
+    return @move_on()
+  }
+
+  @record(Answer { calculation: question, reading: parse_reading(line, @width) })
+}
+
+fn Session.record(edit self, answer: Answer) -> Text {
+  @evidence.add(answer)
+  @move_on()
+}
+
+fn Session.drop_answer(edit self, word: Str) -> Text {
+  if word.to_int() is some(number) and @evidence.remove(number) { return @move_on() }
+  "Say which answer to drop, by its number.\n"
+}
+
+// Chooses the next question, or else concludes.
+fn Session.move_on(edit self) -> Text {
+  @plan()
+  if @question is none { "\n{report.conclusion(@evidence, true)}\n" } else { "" }
+}
+
+fn Session.calculate(self, line: Str) -> Text {
+  device =
+    report.imitation(@evidence) else return "There's no imitation while the answers conflict.\n"
+  parsed = calculation.parse(line)
+  is_disputed = family.tally(@evidence.survivors, parsed).size > 1
+  note = if is_disputed {
+    "  (other candidates differ, so the device's answer would help)"
+  } else {
+    ""
+  }
+
+  "{device.answer(parsed)}{note}\n"
+}
+
+pub fn Session.ending(self) -> Ending {
+  if @evidence.survivors.is_empty() { return :contradicted }
+  if @question is none { :identified } else { :stopped_early }
+}
+
+// What's left to say if the user stops now.
+pub fn Session.farewell(self) -> Text {
+  if @question is none { "" } else { "\n{report.conclusion(@evidence, false)}\n" }
+}
