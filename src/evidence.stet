@@ -1,8 +1,13 @@
 // The answers so far, and the candidates that they leave.
 import ./family { Answer, Group }
 
-// An answer keeps its number when another is removed.
-pub data Entry { number: Int, answer: Answer }
+pub data Entry {
+  // An answer keeps its number when another is removed.
+  number: Int,
+  answer: Answer,
+  // The candidates that give every answer but this one, and so would be left if it were a mistake.
+  rivals: List<Group>,
+}
 
 pub type Evidence {
   candidates: List<Group>,
@@ -21,8 +26,10 @@ pub fn Evidence.add(edit self, answer: Answer) {
 }
 
 fn Evidence.apply(edit self, number: Int, answer: Answer) {
-  @survivors = family.narrow(@survivors, answer)
-  @entries.push(Entry { number, answer })
+  for edit entry in @entries { entry.rivals = family.sift(entry.rivals, answer).agreeing }
+  sifted = family.sift(@survivors, answer)
+  @survivors = sifted.agreeing
+  @entries.push(Entry { number, answer, rivals: sifted.differing })
 }
 
 // Brings back the candidates that only this answer eliminated. Returns false if there's no such

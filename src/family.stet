@@ -80,14 +80,35 @@ pub fn Group.split(self, calculation: Calculation) -> List<Part> {
 // What the device showed for a calculation.
 pub data Answer { calculation: Calculation, reading: Reading }
 
-// Keeps exactly the candidates that give this answer.
-pub fn narrow(groups: [Group], answer: Answer) -> List<Group> {
-  kept = parallel.map(groups, group => {
-    parts = group.split(answer.calculation)
-    parts.filter(part => part.reading == answer.reading).map(part => part.group)
-  })
+pub Answer is Shown {
+  fn text(self) -> Text { "{@calculation.text} = {@reading}" }
+}
 
-  kept.flat_map(some_groups => some_groups)
+pub data Sifted { agreeing: List<Group> = [], differing: List<Group> = [] }
+
+// Separates the candidates that give this answer from those that don't.
+pub fn sift(groups: [Group], answer: Answer) -> Sifted {
+  var all = Sifted {}
+  for sifted in parallel.map(groups, group => group.sift(answer)) {
+    all.agreeing.extend(sifted.agreeing)
+    all.differing.extend(sifted.differing)
+  }
+
+  all
+}
+
+fn Group.sift(self, answer: Answer) -> Sifted {
+  var sifted = Sifted {}
+  for part in @split(answer.calculation) {
+    edit side = if part.reading == answer.reading { sifted.agreeing } else { sifted.differing }
+    if side.last()?.lowest == part.group.highest() + 1 {
+      side[side.size - 1].lowest = part.group.lowest
+    } else {
+      side.push(part.group)
+    }
+  }
+
+  sifted
 }
 
 // Counts the candidates that give each reading.

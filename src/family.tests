@@ -31,7 +31,7 @@ table Probe | text: Str {
   by_zero   | "1/(2e-8/3e4) + 1/(1 - 1/3*3)"
 }
 
-test "narrowing keeps just the candidates that give the answer, tried one by one" (
+test "sifting keeps just the candidates that give the answer, tried one by one" (
   base: Base,
   precision: u8,
   variant: u16,
@@ -49,7 +49,9 @@ test "narrowing keeps just the candidates that give the answer, tried one by one
   calculation = parsed(probe.text)
   reading = everyone[Int(chosen) % everyone.size].answer(calculation)
   agreeing = everyone.filter(candidate => candidate.answer(calculation) == reading)
-  expect members(narrow(groups, Answer { calculation, reading })) == agreeing
+  sifted = sift(groups, Answer { calculation, reading })
+  expect members(sifted.agreeing) == agreeing
+  expect members(sifted.differing) == everyone.filter(other => other.answer(calculation) != reading)
 
   counts = tally(groups, calculation)
   expect counts.get(reading) == agreeing.size and counts.values().sum() == everyone.size

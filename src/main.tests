@@ -52,3 +52,12 @@ test "asks, and says what's known when the user stops" with scenarios {
     expect result.stdout.contains("haven't been separated yet")
   })
 }
+
+test "an impossible answer gets no imitation" with scenarios {
+  set_time_limit(120s)
+  with_tool(() => {
+    result = run_command("ask --display 10", input: "1 + 1 = 3\n")
+    expect result.exit_code == 1 and not result.stdout.contains("whatfloat imitate")
+    expect result.stdout.contains("1. 1 + 1 = 3, where the other answers allow 2\n")
+  })
+}

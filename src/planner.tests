@@ -21,8 +21,11 @@ fn interrogate(device: Machine) -> List<Group> {
   while best_division(groups, []) is some(question) {
     expect groups.all(group => holds_every_number(group, question))
     before = family.count(groups)
-    groups =
-      family.narrow(groups, Answer { calculation: question, reading: device.answer(question) })
+    groups = family.sift(groups, Answer {
+      calculation: question,
+      reading: device.answer(question),
+    }).agreeing
+
     asked += 1
     expect family.count(groups) < before and asked <= 20
   }

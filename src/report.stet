@@ -15,7 +15,7 @@ pub fn imitation(evidence: Evidence) -> Machine? {
 
   device = (try evidence.survivors.first()).top
 
-  // Narrowing deals in ranges, so this does each calculation again on the one machine.
+  // Sifting deals in ranges, so this does each calculation again on the one machine.
   if not reproduces(device, evidence.entries) { panic("a survivor gives every answer") }
   device
 }
@@ -26,7 +26,7 @@ fn reproduces(device: Machine, entries: [Entry]) -> Bool {
 
 // `is_finished` says that the questions have run out, and weren't stopped early.
 pub fn conclusion(evidence: Evidence, is_finished: Bool) -> Text {
-  device = imitation(evidence) else return "No candidate gives all of these answers."
+  device = imitation(evidence) else return contradiction(evidence.entries)
   count = family.count(evidence.survivors)
   heading = if count == 1 {
     "One candidate is left:"
@@ -57,11 +57,39 @@ pub fn conclusion(evidence: Evidence, is_finished: Bool) -> Text {
     """
 }
 
+fn contradiction(entries: [Entry]) -> Text {
+  suspects = entries.filter(entry => not entry.rivals.is_empty()).map(entry => {
+    "{numbered(entry)}, where the other answers allow {allowed_readings(entry)}"
+  })
+
+  """
+    The answers are contradictory. No candidate gives them all:
+
+    {indent(entries.map(numbered).join("\n"))}
+
+    If just one of them is wrong, it's among these:
+
+    {indent(suspects.join("\n"))}
+
+    If the device gives the same answers again, its arithmetic isn't in this program's family.
+    """
+}
+
+fn numbered(entry: Entry) -> Text { "{entry.number}. {entry.answer}" }
+
+// Names the likeliest few.
+fn allowed_readings(entry: Entry) -> Text {
+  counts = family.tally(entry.rivals, entry.answer.calculation).entry_list()
+  likeliest = counts.sorted_by(count => -count.value)
+  named = likeliest.first_items(3).map(count => count.key.text()).join(" or ")
+  if counts.size > 3 { "{named}, among {counts.size.with_commas()} readings" } else { named }
+}
+
 fn indent(text: Str) -> Text { text.lines().map(line => "  {line}").join("\n") }
 
 fn format_entries(entries: [Entry]) -> Text {
   if entries.is_empty() { return "(none)" }
-  entries.map(entry => "{entry.answer.calculation.text} = {entry.answer.reading}").join("\n")
+  entries.map(entry => entry.answer.text()).join("\n")
 }
 
 fn describe(device: Machine) -> Text {

@@ -65,6 +65,11 @@ fn Session.obey(edit self, line: Str) -> Text {
   if line.is_empty() { return "" }
   if line.strip_prefix("drop") is some(number) { return @drop_answer(number.trim()) }
 
+  // Stopping at the first contradiction means that dropping one answer can always end it.
+  if @ending() is :contradicted {
+    return "That wasn't used, since the answers are contradictory.\n"
+  }
+
   if line.cut('=') is (asked, some(shown)) {
     parsed = calculation.parse(asked)
     return @record(Answer { calculation: parsed, reading: parse_reading(shown, @width) })
@@ -96,8 +101,7 @@ fn Session.move_on(edit self) -> Text {
 }
 
 fn Session.calculate(self, line: Str) -> Text {
-  device =
-    report.imitation(@evidence) else return "There's no imitation while the answers conflict.\n"
+  device = report.imitation(@evidence) else panic("a contradiction was dealt with first")
   parsed = calculation.parse(line)
   is_disputed = family.tally(@evidence.survivors, parsed).size > 1
   note = if is_disputed {

@@ -61,3 +61,29 @@ test "stopping early lists what's left" {
   expect session.farewell().contains("which haven't been separated yet")
   expect session.farewell().contains("\n  2/3 = 0.6666666667\n")
 }
+
+test "points out the answers that conflict, and goes on once one is dropped" {
+  var session = start(hp)
+  _ = session.reply("1e-50*1e-50 = 0")
+  _ = session.reply("2/3 = 0.6666666667")
+  expect session.reply("1e-60*1e-60 = 1e-120") == """
+
+    The answers are contradictory. No candidate gives them all:
+
+      1. 1e-50*1e-50 = 0
+      2. 2/3 = 0.6666666667
+      3. 1e-60*1e-60 = 1e-120
+
+    If just one of them is wrong, it's among these:
+
+      1. 1e-50*1e-50 = 0, where the other answers allow 1e-100
+      3. 1e-60*1e-60 = 1e-120, where the other answers allow 0
+
+    If the device gives the same answers again, its arithmetic isn't in this program's family.
+
+    """
+  expect session.ending() == :contradicted
+  expect session.reply(each("1 + 1", "1 + 1 = 2", "skip")).starts_with("That wasn't used")
+  expect session.reply("drop 2").contains("contradictory")
+  expect session.reply("drop 3") == "" and session.answer_all(hp).contains("One candidate is left")
+}
