@@ -53,7 +53,7 @@ fn ask(width: Width) -> Ending {
 fn simulate_device(device: Machine) -> Ending {
   var conversation = Session.new(family.whole(device.display.width), device.display.width)
   while conversation.question is some(question) {
-    line = device.answer(question).text()
+    line = device.answer(question.calculation).text()
     io.write_stdout("{conversation.prompt()}{line}\n")
     io.write_stdout(conversation.reply(line))
   }

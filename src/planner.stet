@@ -1,13 +1,26 @@
 // Chooses what to ask next.
 import parallel
 import ./calculation { Calculation }
+import ./evidence { Evidence }
 import ./family { Group }
 import ./questions
 
-// The calculations that could be asked about these candidates, shortest first.
-fn pool(groups: [Group], skipped: [Text]) -> List<Calculation> {
-  texts = Set.of(questions.build(groups)).keys().filter(text => not skipped.has(text))
-  texts.sorted_by(text => text.size).map(text => {
+pub type Purpose = divide | check
+pub data Question { calculation: Calculation, purpose: Purpose }
+
+// Returns none if there's nothing more to ask.
+pub fn next_question(evidence: Evidence, skipped: [Text]) -> Question? {
+  if best_division(evidence.survivors, skipped) is some(calculation) {
+    return Question { calculation, purpose: :divide }
+  }
+
+  Question { calculation: try best_check(evidence, skipped), purpose: :check }
+}
+
+// The calculations that haven't been skipped, shortest first.
+fn pool(texts: [Text], skipped: [Text]) -> List<Calculation> {
+  wanted = Set.of(texts).keys().filter(text => not skipped.has(text))
+  wanted.sorted_by(text => text.size).map(text => {
     calculation.parse(text) catch _ { panic("a question is a calculation") }
   })
 }
@@ -19,11 +32,29 @@ fn pairs_left(groups: [Group], question: Calculation) -> Int {
 }
 
 // Returns the question that leaves the fewest candidates on average, or none if none divides them.
-pub fn best_division(groups: [Group], skipped: [Text]) -> Calculation? {
-  choices = pool(groups, skipped)
+fn best_division(groups: [Group], skipped: [Text]) -> Calculation? {
+  choices = pool(questions.build(groups), skipped)
   scores = parallel.map(choices, question => pairs_left(groups, question))
   undivided = family.count(groups).pow(2)
   choices[try first_lowest(scores, undivided)]
+}
+
+// Good divisions leave no redundancy, so a mistyped answer would lead quietly to the wrong machine.
+// Checks go on until a second answer has ruled out each candidate that only one had. The survivors
+// all agree on them, so an answer to one either confirms them or is a contradiction.
+fn best_check(evidence: Evidence, skipped: [Text]) -> Calculation? {
+  survivor = (try evidence.survivors.first()).top
+  asked = evidence.entries.map(entry => entry.answer.calculation.text)
+  if pool(questions.final_checks(evidence.survivors), skipped + asked).first() is some(unasked) {
+    return unasked
+  }
+
+  // A repeat always rules out its own rivals, but a new question is preferred if it does as well.
+  choices = pool(questions.build(evidence.survivors), skipped + asked) + pool(asked, skipped)
+  rivals = evidence.entries.flat_map(entry => entry.rivals)
+  scores =
+    parallel.map(choices, check => family.tally(rivals, check).get(survivor.answer(check)) else 0)
+  choices[try first_lowest(scores, family.count(rivals))]
 }
 
 // Returns the position of the lowest score, if that's below the limit.

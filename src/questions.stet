@@ -52,9 +52,17 @@ pub fn build(groups: [Group]) -> List<Text> {
   keypad = shared_keypad(groups) else return for_any_base
   precisions = Set.of(groups.map(group => group.top.arithmetic.digits)).keys()
   for_any_base
+    + final_checks(groups)
     + for_underflow(keypad, groups)
     + for_display(keypad, groups[0].top.display.width)
     + if precisions is [digits] { for_adder(keypad, digits) } else { [] }
+}
+
+// These are asked even if all candidates agree on them, to catch a device that's outside the
+// family. One mixes operations on long numbers, and the other is just below the range.
+pub fn final_checks(groups: [Group]) -> List<Text> {
+  keypad = shared_keypad(groups) else return []
+  ["(10/7*(11/13) - 2/9)*819 - 808", "{keypad.number(1, keypad.safe_place)}*5/7"]
 }
 
 // Products that may underflow, spread over the places where they first might.
@@ -63,7 +71,7 @@ fn for_underflow(keypad: Keypad, groups: [Group]) -> List<Text> {
   deepest = groups.map(group => group.member(group.lowest).arithmetic.smallest_place()).min()
   choices = safe - (deepest else panic("there's a candidate")) + 1
   smallest = keypad.number(1, safe)
-  var questions: List<Text> = ["{smallest}*5/7", "{smallest}*5/3", "{smallest}*4/3"]
+  var questions: List<Text> = ["{smallest}*5/3", "{smallest}*4/3"]
   for place in quarters(safe, choices) {
     product = keypad.number(1, max(place, max_factors * safe))
     questions.extend([product, "{product}/3"])

@@ -24,7 +24,7 @@ fn reproduces(device: Machine, entries: [Entry]) -> Bool {
   entries.all(entry => device.answer(entry.answer.calculation) == entry.answer.reading)
 }
 
-// `is_finished` says that the questions have run out, and weren't stopped early.
+// `is_finished` says that no question is left that would divide the candidates.
 pub fn conclusion(evidence: Evidence, is_finished: Bool) -> Text {
   device = imitation(evidence) else return contradiction(evidence.entries)
   count = family.count(evidence.survivors)
@@ -50,11 +50,18 @@ pub fn conclusion(evidence: Evidence, is_finished: Bool) -> Text {
     It gives every answer that was supplied:
 
     {indent(format_entries(evidence.entries))}
-
+    {caution(evidence.entries)}
     To run the imitation:
 
       whatfloat imitate {options.format(device)}
     """
+}
+
+// A paragraph of warning, with a blank line on each side, if one slip could change the conclusion.
+fn caution(entries: [Entry]) -> Text {
+  unchecked = entries.filter(entry => not entry.rivals.is_empty()).map(numbered)
+  if unchecked.is_empty() { return "" }
+  "\nNothing has checked these, so a mistake in one may be hidden:\n\n{indent(unchecked.join("\n"))}\n"
 }
 
 fn contradiction(entries: [Entry]) -> Text {

@@ -18,6 +18,10 @@ test "describes the one candidate that's left" {
 
       16^-65/2 = error
 
+    Nothing has checked these, so a mistake in one may be hidden:
+
+      1. 16^-65/2 = error
+
     To run the imitation:
 
       whatfloat imitate --base 16 --digits 6 --guard 1 --rounding chop --underflow error --min-exponent -65 --display 7 --display-rounding chop

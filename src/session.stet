@@ -3,7 +3,7 @@ import ./calculation { Calculation, Problem }
 import ./display { Misread, Width, parse_reading }
 import ./evidence { Evidence }
 import ./family { Answer, Group }
-import ./planner
+import ./planner { Question }
 import ./report
 
 pub const instructions = """
@@ -23,7 +23,7 @@ pub type Session {
   evidence: Evidence,
   skipped: List<Text> = [],
   // This is none once there's nothing more to ask.
-  pub readonly question: Calculation? = none,
+  pub readonly question: Question? = none,
 }
 
 pub type Ending = identified | contradicted | stopped_early
@@ -34,9 +34,7 @@ pub fn Session.new(take candidates: List<Group>, width: Width) -> Session {
   session
 }
 
-fn Session.plan(edit self) {
-  @question = planner.best_division(@evidence.survivors, @skipped)
-}
+fn Session.plan(edit self) { @question = planner.next_question(@evidence, @skipped) }
 
 pub fn Session.prompt(self) -> Text {
   if @ending() is :contradicted {
@@ -44,8 +42,12 @@ pub fn Session.prompt(self) -> Text {
   }
 
   question = @question else return "\nType a calculation for the imitation, or `done`: "
-  count = family.count(@evidence.survivors).with_commas()
-  "\nQuestion {@evidence.next_number}, to divide {count} candidates:\n  {question.text} = "
+  purpose = match question.purpose {
+    :divide => "to divide {family.count(@evidence.survivors).with_commas()} candidates"
+    :check => "to check the answers so far"
+  }
+
+  "\nQuestion {@evidence.next_number}, {purpose}:\n  {question.calculation.text} = "
 }
 
 // Returns whole lines, or nothing. A line that's refused changes nothing.
@@ -77,11 +79,11 @@ fn Session.obey(edit self, line: Str) -> Text {
 
   question = @question else return @calculate(line)
   if line == "skip" {
-    @skipped.push(question.text)
+    @skipped.push(question.calculation.text)
     return @move_on()
   }
 
-  @record(Answer { calculation: question, reading: parse_reading(line, @width) })
+  @record(Answer { calculation: question.calculation, reading: parse_reading(line, @width) })
 }
 
 fn Session.record(edit self, answer: Answer) -> Text {
@@ -120,5 +122,6 @@ pub fn Session.ending(self) -> Ending {
 
 // What's left to say if the user stops now.
 pub fn Session.farewell(self) -> Text {
-  if @question is none { "" } else { "\n{report.conclusion(@evidence, false)}\n" }
+  question = @question else return ""
+  "\n{report.conclusion(@evidence, question.purpose is :check)}\n"
 }

@@ -1,12 +1,14 @@
+import random
+import ./arithmetic { Arithmetic }
 import ./machine { Machine }
-import ./samples { hp, near }
+import ./samples { draw_machine, has_machine, hp, near }
 
 fn start(device: Machine) -> Session { Session.new(near(device), device.display.width) }
 
 // Answers truthfully until the questions run out, and returns the last reply.
 fn Session.answer_all(edit self, device: Machine) -> Text {
   var reply = ""
-  while @question is some(question) { reply = @reply(device.answer(question).text()) }
+  while @question is some(question) { reply = @reply(device.answer(question.calculation).text()) }
   reply
 }
 
@@ -86,4 +88,51 @@ test "points out the answers that conflict, and goes on once one is dropped" {
   expect session.reply(each("1 + 1", "1 + 1 = 2", "skip")).starts_with("That wasn't used")
   expect session.reply("drop 2").contains("contradictory")
   expect session.reply("drop 3") == "" and session.answer_all(hp).contains("One candidate is left")
+}
+
+test "true answers end with the device among the candidates, and every answer checked" (seed: Int) {
+  var rng = random.new(seed)
+  device = draw_machine(edit rng)
+  var session = start(device)
+  expect not session.answer_all(device).contains("Nothing has checked")
+  expect session.ending() == :identified and has_machine(session.evidence.survivors, device)
+}
+
+// The mistake is the hardest kind to notice: an answer that another candidate would give.
+test "any one wrong answer is noticed, and is among those pointed out" (seed: Int) {
+  var rng = random.new(seed)
+  device = draw_machine(edit rng)
+  var session = start(device)
+  for _ in 0..rng.below(12) {
+    if session.question is some(question) and question.purpose is :divide {
+      _ = session.reply(device.answer(question.calculation).text())
+    }
+  }
+
+  calculation = (session.question else panic("the checks are still to come")).calculation
+  truth = device.answer(calculation)
+  others =
+    family.tally(session.evidence.survivors, calculation).keys().filter(other => other != truth)
+  mistake = rng.choice(others)?.text() else "777"
+  number = session.evidence.next_number
+  ending = session.reply(mistake) + session.answer_all(device)
+  expect session.ending() == :contradicted
+  expect ending.contains("{number}. {calculation.text} = {mistake}, where the other answers allow")
+
+  _ = session.reply("drop {number}")
+  _ = session.answer_all(device)
+  expect session.ending() == :identified and has_machine(session.evidence.survivors, device)
+}
+
+test "a device whose range is beyond the family's isn't mistaken for the deepest candidate" {
+  var session = start(hp)
+  deepest = Machine { ..hp, arithmetic: Arithmetic { ..hp.arithmetic, min_exponent: -1100 } }
+  while session.question is some(question) {
+    is_below = question.calculation.text == "1e-1100*5/7"
+    _ = session.reply(
+      if is_below { "7.142857143e-1101" } else { deepest.answer(question.calculation).text() }
+    )
+  }
+
+  expect session.ending() == :contradicted
 }
