@@ -16,6 +16,9 @@ pub Base is Shown, FromText {
   fn read(text: Str) -> Base? { Base.all.first_where(base => base.text() == text) }
 }
 
+// Whether it's a power of 10. The others are powers of 2.
+pub fn Base.is_decimal(self) -> Bool { @fives > 0 }
+
 // For each base, all of its powers that fit in an i128.
 const powers: List<List<i128>> = Base.all.map(base => powers_of(base.radix))
 

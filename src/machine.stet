@@ -14,7 +14,7 @@ pub fn Machine.answer(self, calculation: Calculation) -> Reading {
 // Whether some of its numbers have more decimal digits than it can show.
 pub fn Machine.hides_digits(self) -> Bool {
   base = @arithmetic.base
-  base.fives == 0 or base.fives * @arithmetic.digits > @display.width
+  not base.is_decimal() or base.fives * @arithmetic.digits > @display.width
 }
 
 // Every number that's keyed in, and every step's result, is rounded and may underflow.

@@ -1,5 +1,7 @@
 import random
+import ./arithmetic { Arithmetic }
 import ./convert { convert_big }
+import ./display { Display }
 import ./family { Answer }
 import ./machine { Machine }
 import ./samples { double, draw_machine, has_machine, hp, near, pocket, system_360 }
@@ -16,8 +18,8 @@ fn holds_every_number(group: Group, question: Calculation) -> Bool {
 }
 
 // Asks until nothing divides the candidates, and returns those that are left.
-fn interrogate(device: Machine) -> List<Group> {
-  var groups = near(device), asked = 0
+fn interrogate(device: Machine, take candidates: List<Group>) -> List<Group> {
+  var groups = candidates, asked = 0
   while best_division(groups, []) is some(question) {
     expect groups.all(group => holds_every_number(group, question))
     before = family.count(groups)
@@ -35,13 +37,14 @@ fn interrogate(device: Machine) -> List<Group> {
 
 test "a well-known machine is singled out" {
   device = each(hp, pocket, system_360, double)
-  expect interrogate(device) == [Group { top: device, lowest: device.arithmetic.min_exponent }]
+  expect interrogate(device, near(device))
+    == [Group { top: device, lowest: device.arithmetic.min_exponent }]
 }
 
 test "the device is never eliminated" (seed: Int) {
   var rng = random.new(seed)
   device = draw_machine(edit rng)
-  expect has_machine(interrogate(device), device)
+  expect has_machine(interrogate(device, near(device)), device)
 }
 
 test "a skipped question gives way to the next best" {
@@ -52,3 +55,20 @@ test "a skipped question gives way to the next best" {
 }
 
 test "there's nothing to ask about no candidates" { expect best_division([], []) is none }
+
+test "related bases are separated even if every question for any base misses the difference" {
+  device = Machine {
+    arithmetic: Arithmetic {
+      base: :quaternary,
+      digits: 5,
+      guard: :no_digits,
+      rounding: :floor,
+      underflow: :gradual,
+      min_exponent: -180,
+    },
+    display: Display { width: 3, shortening: :chop },
+  }
+
+  binary = family.in_base(:binary, 3).filter(group => group.top.arithmetic.digits == 10)
+  expect interrogate(device, binary + near(device)) == [Group { top: device, lowest: -180 }]
+}

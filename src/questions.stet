@@ -5,6 +5,7 @@ import ./arithmetic { max_small_integer }
 import ./digits { Base }
 import ./display { Width, format_decimal }
 import ./family { Group }
+import ./machine { Machine }
 
 // Each leaves the rounding error of one division, which is a few units in the last place. The
 // quotients lie between different powers of 2 and of 10, since that's what tells the bases apart.
@@ -25,13 +26,22 @@ const max_factors = 4
 // The deepest digit that a question looks at, below a result's last one.
 const guard_depth = 4
 
-// Writes numbers for candidates that share a base, and all hold base^safe_place.
+// Writes numbers in a base whose powers every candidate holds exactly, down to base^safe_place.
 data Keypad { base: Base, safe_place: Int }
 
+// There's none while both binary and decimal candidates remain, as they share only whole numbers.
 fn shared_keypad(groups: [Group]) -> Keypad? {
   base = (try groups.first()).top.arithmetic.base
-  if groups.any(group => group.top.arithmetic.base != base) { return none }
-  Keypad { base, safe_place: try groups.map(group => group.top.arithmetic.smallest_place()).max() }
+  if groups.any(group => group.top.arithmetic.base.is_decimal() != base.is_decimal()) {
+    return none
+  }
+
+  Keypad { base, safe_place: try groups.map(group => smallest_place(group.top, base)).max() }
+}
+
+// The exponent of the smallest power of `base` that the device holds.
+fn smallest_place(device: Machine, base: Base) -> Int {
+  (device.arithmetic.smallest_place() * device.arithmetic.base.twos).ceil_div(base.twos)
 }
 
 // Writes multiple * base^place. If it's too small to be safe, it's a product of safe numbers.
@@ -44,18 +54,17 @@ fn Keypad.number(self, multiple: Int, place: Int) -> Text {
     return "{multiple * @base.power(place)}"
   }
 
-  if @base.fives > 0 { return format_decimal(multiple, place * @base.fives) }
+  if @base.is_decimal() { return format_decimal(multiple, place * @base.fives) }
   if multiple == 1 { "{@base}^{place}" } else { "{multiple}*{@base}^{place}" }
 }
 
 pub fn build(groups: [Group]) -> List<Text> {
   keypad = shared_keypad(groups) else return for_any_base
-  precisions = Set.of(groups.map(group => group.top.arithmetic.digits)).keys()
   for_any_base
     + final_checks(groups)
     + for_underflow(keypad, groups)
     + for_display(keypad, groups[0].top.display.width)
-    + if precisions is [digits] { for_adder(keypad, digits) } else { [] }
+    + for_adder(keypad, groups[0].top.arithmetic.digits)
 }
 
 // These are asked even if all candidates agree on them, to catch a device that's outside the
@@ -68,7 +77,7 @@ pub fn final_checks(groups: [Group]) -> List<Text> {
 // Products that may underflow, spread over the places where they first might.
 fn for_underflow(keypad: Keypad, groups: [Group]) -> List<Text> {
   safe = keypad.safe_place
-  deepest = groups.map(group => group.member(group.lowest).arithmetic.smallest_place()).min()
+  deepest = groups.map(group => smallest_place(group.member(group.lowest), keypad.base)).min()
   choices = safe - (deepest else panic("there's a candidate")) + 1
   smallest = keypad.number(1, safe)
   var questions: List<Text> = ["{smallest}*5/3", "{smallest}*4/3"]
@@ -96,7 +105,7 @@ fn quarters(top: Int, count: Int) -> List<Int> {
 // Numbers that are too long for the display, and some that are halfway between two readings.
 fn for_display(keypad: Keypad, width: Width) -> List<Text> {
   base = keypad.base
-  if base.fives > 0 {
+  if base.is_decimal() {
     place = (1 - width).floor_div(base.fives)
     return ["200/3", "10 + {keypad.number(5 * 10.pow(1 - width - place * base.fives), place)}"]
   }

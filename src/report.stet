@@ -103,7 +103,7 @@ fn describe(device: Machine) -> Text {
   unit = device.arithmetic
   smallest = device.display.show(Float { significand: 1, exponent: unit.min_exponent }, unit.base)
   limit = "{unit.base}^{unit.min_exponent}"
-    + if unit.base.fives == 0 { " (about {smallest})" } else { "" }
+    + if unit.base.is_decimal() { "" } else { " (about {smallest})" }
   shortening = if device.hides_digits() {
     "rounded {device.display.shortening.rounding.meaning}"
   } else {
