@@ -1,7 +1,7 @@
 import random
 import ./arithmetic { Arithmetic }
 import ./convert { convert_big }
-import ./display { Display }
+import ./display { Display, Shortening }
 import ./family { Answer }
 import ./machine { Machine }
 import ./samples { double, draw_machine, has_machine, hp, near, pocket, system_360 }
@@ -71,4 +71,18 @@ test "related bases are separated even if every question for any base misses the
 
   binary = family.in_base(:binary, 3).filter(group => group.top.arithmetic.digits == 10)
   expect interrogate(device, binary + near(device)) == [Group { top: device, lowest: -180 }]
+}
+
+test "a display's ties are found even if the range is short" {
+  device = Machine {
+    arithmetic: Arithmetic {
+      ..system_360.arithmetic,
+      digits: 5,
+      underflow: :gradual,
+      min_exponent: 0,
+    },
+    display: Display { width: each(8, 16), shortening: each(Shortening.all) },
+  }
+
+  expect interrogate(device, near(device)) == [Group { top: device, lowest: 0 }]
 }

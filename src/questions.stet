@@ -110,15 +110,31 @@ fn for_display(keypad: Keypad, width: Width) -> List<Text> {
     return ["200/3", "10 + {keypad.number(5 * 10.pow(1 - width - place * base.fives), place)}"]
   }
 
-  // 2^-n has the decimal digits of 5^n, which end in 25, and 1 + 2^-n has n + 1 digits.
-  var halvings = 1, fives = i128(5)
-  while Base.decimal.digit_count(fives) <= width {
+  ["2/3"]
+    + binary_ties(keypad, width)
+    + [3, 5, 7, 9].map(multiple => keypad.number(multiple, keypad.safe_place))
+}
+
+// An odd multiple of 2^-n has the decimal digits of that multiple of 5^n, which end in 25 or 75.
+// So it's a tie if it has one digit more than the display.
+fn binary_ties(keypad: Keypad, width: Width) -> List<Text> {
+  too_long = Base.decimal.power(width)
+  var halvings = 0, fives = i128(1)
+  while fives < too_long and halvings < -keypad.safe_place * keypad.base.twos {
     halvings += 1
     fives *= 5
   }
 
-  ["2/3", power_of_two(keypad, -halvings), "1 + {power_of_two(keypad, -width)}"]
-    + [3, 5, 7, 9].map(multiple => keypad.number(multiple, keypad.safe_place))
+  small = power_of_two(keypad, -halvings)
+  if fives > too_long {
+    last = power_of_two(keypad, -width)
+    return [small, "1 + {last}", "1 + 3*{last}"]
+  }
+
+  // The range is too short for a power by itself, so a larger one supplies the missing digits.
+  doublings = max(Base.binary.digit_count(too_long / fives), 2)
+  large = power_of_two(keypad, doublings - halvings)
+  ["{large} + {small}", "{large} + 3*{small}"]
 }
 
 fn power_of_two(keypad: Keypad, exponent: Int) -> Text {
