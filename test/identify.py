@@ -1,0 +1,77 @@
+#!/usr/bin/env python3
+"""Plays the user at `ask`, with devices that share no code with it, and runs the imitation it gives."""
+import decimal
+import os
+import re
+import struct
+import subprocess
+
+PROGRAM = os.environ["PROGRAM"]
+NUMERAL = re.compile(r"(\d+)\^(-?\d+)|[\d.]+(?:e-?\d+)?")
+
+
+def calculator(number, show):
+    """Returns a device, which takes a calculation's text and gives its display's."""
+    def key(match):
+        return f"(number('{match[1]}')**{match[2]})" if match[1] else f"number('{match[0]}')"
+    return lambda text: show(eval(NUMERAL.sub(key, text), {"number": number}))
+
+
+class Single(float):
+    """A double has enough digits that rounding its result again gives the single's own."""
+    def __new__(cls, value):
+        return super().__new__(cls, struct.unpack("f", struct.pack("f", float(value)))[0])
+
+
+for name in ["add", "sub", "mul", "truediv", "pow", "neg"]:
+    operation = getattr(float, f"__{name}__")
+    setattr(Single, f"__{name}__", lambda *operands, operation=operation: Single(operation(*operands)))
+
+
+def converse(device, width):
+    """Answers each question as it's asked. Returns the exit code, the report and the answers."""
+    program = subprocess.Popen([PROGRAM, "ask", f"--display={width}"], text=True,
+                               stdin=subprocess.PIPE, stdout=subprocess.PIPE)
+    answers, printed = [], ""
+    while not printed.endswith("`done`: "):
+        character = program.stdout.read(1)
+        assert character, printed
+        printed += character
+        if printed.endswith(" = ") and (asked := re.search(r"Question .*:\n  (.*) = $", printed)):
+            answers.append((asked[1], device(asked[1])))
+            print(answers[-1][1], file=program.stdin, flush=True)
+            printed = ""
+    program.communicate("done\n")
+    return program.returncode, printed, answers
+
+
+def identify(device, width, expected):
+    code, report, answers = converse(device, width)
+    assert code == 0 and "One candidate is left" in report and len(answers) <= 20, report
+    command = re.search(r"whatfloat (imitate .*)", report)[1]
+    assert command == f"imitate {expected}", report
+
+    unseen = ["0.1 + 0.2", "1/3 - 0.3333", "(1.7/9.1 - 0.18)*123.456", "1e-20*1e-22/7"]
+    answers += [(text, device(text)) for text in unseen]
+    shown = subprocess.run([PROGRAM, *command.split()], input="\n".join(text for text, _ in answers),
+                           text=True, capture_output=True, check=True).stdout.split()
+    assert list(map(decimal.Decimal, shown)) == [decimal.Decimal(answer) for _, answer in answers]
+
+
+IEEE = "--guard exact --rounding half-even --underflow gradual"
+identify(calculator(float, "{:.9e}".format), 10,
+         f"--base 2 --digits 53 {IEEE} --min-exponent -1022 --display 10 --display-rounding half-even")
+identify(calculator(Single, "{:.5e}".format), 6,
+         f"--base 2 --digits 24 {IEEE} --min-exponent -126 --display 6 --display-rounding half-even")
+
+# This one keeps 13 digits, and shows 10.
+decimal.setcontext(decimal.Context(13, decimal.ROUND_HALF_EVEN, Emin=-499))
+chopping = decimal.Context(10, decimal.ROUND_DOWN)
+identify(calculator(decimal.Decimal, lambda x: str(chopping.plus(x))), 10,
+         f"--base 10 --digits 13 {IEEE} --min-exponent -499 --display 10 --display-rounding chop")
+
+# These are outside the family: one rounds away from zero, and one has too many digits.
+for context in [decimal.Context(10, decimal.ROUND_UP, Emin=-99), decimal.Context(24, Emin=-99)]:
+    decimal.setcontext(context)
+    code, report, _ = converse(calculator(decimal.Decimal, lambda x: str(chopping.plus(x))), 10)
+    assert code == 1 and "contradictory" in report and "whatfloat imitate" not in report, report
