@@ -5,7 +5,7 @@ import ./arithmetic { Arithmetic, Guard, MinExponent, Underflow, is_precision, l
 import ./calculation { Calculation }
 import ./digits { Base, Rounding }
 import ./display { Display, Reading, Shortening, Width }
-import ./machine { Machine, evaluate }
+import ./machine { Machine, evaluate, key_in }
 
 // The machine `top`, and its like with each lower min_exponent as far as `lowest`.
 pub data Group { top: Machine, lowest: MinExponent }
@@ -59,10 +59,11 @@ pub data Part { group: Group, reading: Reading }
 
 // Divides the group by what its members answer, from the highest min_exponent down.
 pub fn Group.split(self, calculation: Calculation) -> List<Part> {
+  program = key_in(@top.arithmetic, calculation)
   var parts = List<Part>(), highest: Int = @highest()
   while highest >= @lowest {
     top = @member(highest)
-    outcome = evaluate(top.arithmetic, calculation)
+    outcome = evaluate(top.arithmetic, program)
     lowest = max(outcome.same_down_to, @lowest)
     reading = top.display.show(outcome.value, top.arithmetic.base)
     if parts.last()?.reading == reading {

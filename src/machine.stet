@@ -1,14 +1,15 @@
 // A whole device: an arithmetic, and the display that it's seen through.
-import ./arithmetic { Arithmetic, Outcome, lowest_min_exponent }
+import ./arithmetic { Arithmetic, Operator, Outcome, lowest_min_exponent }
 import ./calculation { Calculation }
 import ./convert { convert_big }
-import ./digits { Float }
+import ./digits { Float, Unrounded }
 import ./display { Display, Reading }
 
 pub data Machine { arithmetic: Arithmetic, display: Display }
 
 pub fn Machine.answer(self, calculation: Calculation) -> Reading {
-  @display.show(evaluate(@arithmetic, calculation).value, @arithmetic.base)
+  outcome = evaluate(@arithmetic, key_in(@arithmetic, calculation))
+  @display.show(outcome.value, @arithmetic.base)
 }
 
 // Whether some of its numbers have more decimal digits than it can show.
@@ -17,13 +18,29 @@ pub fn Machine.hides_digits(self) -> Bool {
   not base.is_decimal() or base.fives * @arithmetic.digits > @display.width
 }
 
+// A calculation's step, with its number already in the machine's base.
+pub type Instruction = load(Unrounded) | negate | apply(Operator)
+
+// Converting can cost far more than calculating, and doesn't depend on min_exponent. So it's done
+// once for a whole range of candidates.
+pub fn key_in(unit: Arithmetic, calculation: Calculation) -> List<Instruction> {
+  calculation.steps.map(step => match step {
+    :enter(number) => Instruction.load(
+      convert_big(number.whole, number.exponent, number.base, unit.base, unit.digits)
+    )
+    :negate => :negate
+    :apply(operator) => :apply(operator)
+  })
+}
+
 // Every number that's keyed in, and every step's result, is rounded and may underflow.
-pub fn evaluate(unit: Arithmetic, calculation: Calculation) -> Outcome {
+pub fn evaluate(unit: Arithmetic, program: [Instruction]) -> Outcome {
+  claim result.same_down_to <= unit.min_exponent
+
   var stack = List<Float>(), same_down_to = lowest_min_exponent
-  for step in calculation.steps {
-    unrounded = match step {
-      :enter(number) =>
-        convert_big(number.whole, number.exponent, number.base, unit.base, unit.digits)
+  for instruction in program {
+    unrounded = match instruction {
+      :load(number) => number
       :negate => {
         top = pop(edit stack)
         stack.push(top.negated())
