@@ -121,16 +121,26 @@ pub fn Arithmetic.smallest_place(self) -> Int {
 
 fn Arithmetic.store_gradually(self, number: Unrounded) -> Outcome {
   leading = number.leading_place(@base)
-  if number.digits == 0 or leading >= @min_exponent {
+  place = @smallest_place()
+  loses_nothing = number.digits == 0
+    or leading >= @min_exponent
+    or (not number.has_tail and leading >= place and number.trailing_place(@base) >= place)
+  if loses_nothing {
     return Outcome { value: number.round_to(@base, @digits, @rounding) }
   }
 
-  place = @smallest_place()
-  value = number.round_at(@base, place, @rounding).round_to(@base, @digits, :chop)
-  if number.is_multiple(@base, place) { return Outcome { value } }
-
   // What's two places below the smallest number is less than half of it, and so rounds alike.
-  is_far_below = value == zero and leading + 2 <= place
-  same_down_to = if is_far_below { leading + @digits + 1 } else { @min_exponent }
-  Outcome { value, same_down_to: max(same_down_to, lowest_min_exponent) }
+  rounded = number.round_at(@base, place, @rounding)
+  if rounded.digits == 0 and leading + 2 <= place {
+    return Outcome { value: zero, same_down_to: max(leading + @digits + 1, lowest_min_exponent) }
+  }
+
+  Outcome { value: rounded.round_to(@base, @digits, :chop), same_down_to: @min_exponent }
+}
+
+// Candidates are eliminated a range at a time, so this is what keeps that from taking a wrong one.
+pub proof fn same_down_to_is_true(unit: Arithmetic, number: Unrounded, lower: MinExponent) {
+  require unit.store(number).same_down_to <= lower <= unit.min_exponent
+
+  claim Arithmetic { ..unit, min_exponent: lower }.store(number).value == unit.store(number).value
 }

@@ -99,10 +99,17 @@ pub fn Unrounded.leading_place(self, base: Base) -> Int {
   @exponent + base.digit_count(@digits) - 1
 }
 
-// Whether a number that isn't zero is a whole multiple of base^place.
-pub fn Unrounded.is_multiple(self, base: Base, place: Int) -> Bool {
-  if @has_tail or place > @leading_place(base) { return false }
-  place <= @exponent or @digits % base.power(place - @exponent) == 0
+// The exponent of the last digit that isn't 0, in a number that has one.
+pub fn Unrounded.trailing_place(self, base: Base) -> Int {
+  require @digits != 0
+
+  var place = @exponent, rest = @digits
+  while rest % base.radix == 0 {
+    rest /= base.radix
+    place += 1
+  }
+
+  place
 }
 
 // Rounds to a multiple of base^place. A number that has a tail needs a digit below that place.

@@ -59,9 +59,19 @@ pub data Part { group: Group, reading: Reading }
 
 // Divides the group by what its members answer, from the highest min_exponent down.
 pub fn Group.split(self, calculation: Calculation) -> List<Part> {
+  // The parts follow on from each other, so each member is in exactly one.
+  claim if @lowest <= @highest() { tiles(result, @highest(), @lowest) }
+
   program = key_in(@top.arithmetic, calculation)
   var parts = List<Part>(), highest: Int = @highest()
   while highest >= @lowest {
+    invariant highest <= @highest() and (highest >= @lowest - 1 or parts.is_empty())
+    invariant if parts.is_empty() {
+      highest == @highest()
+    } else {
+      tiles(parts, @highest(), highest + 1)
+    }
+
     top = @member(highest)
     outcome = evaluate(top.arithmetic, program)
     lowest = max(outcome.same_down_to, @lowest)
@@ -76,6 +86,14 @@ pub fn Group.split(self, calculation: Calculation) -> List<Part> {
   }
 
   parts
+}
+
+spec fn tiles(parts: [Part], highest: Int, lowest: Int) -> Bool {
+  parts.size > 0
+    and parts[0].group.highest() == highest
+    and parts[parts.size - 1].group.lowest == lowest
+    and (every part in parts { part.group.lowest <= part.group.highest() })
+    and (every i in 1..parts.size { parts[i].group.highest() == parts[i - 1].group.lowest - 1 })
 }
 
 // What the device showed for a calculation.

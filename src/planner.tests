@@ -12,8 +12,8 @@ fn holds_every_number(group: Group, question: Calculation) -> Bool {
   question.steps.all(step => {
     :enter(number) = step else return true
     keyed = convert_big(number.whole, number.exponent, number.base, unit.base, unit.digits)
-    leading = keyed.leading_place(unit.base)
-    keyed.is_multiple(unit.base, max(leading - unit.digits + 1, unit.smallest_place()))
+    last_held = max(keyed.leading_place(unit.base) - unit.digits + 1, unit.smallest_place())
+    not keyed.has_tail and keyed.trailing_place(unit.base) >= last_held
   })
 }
 
