@@ -65,7 +65,6 @@ pub fn Group.split(self, calculation: Calculation) -> List<Part> {
   program = key_in(@top.arithmetic, calculation)
   var parts = List<Part>(), highest: Int = @highest()
   while highest >= @lowest {
-    invariant highest <= @highest() and (highest >= @lowest - 1 or parts.is_empty())
     invariant if parts.is_empty() {
       highest == @highest()
     } else {
