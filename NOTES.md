@@ -5,8 +5,11 @@
   to be the number on the display, in scientific notation. The user says how many significant
   digits that has, and how the display rounds is one more unknown.
 - **Where do guard digits count?** We take them to be the adder's. Products, quotients and keyed
-  numbers are rounded from their exact values.
+  numbers are rounded from their exact values. A device with a sloppier multiplier is outside the
+  family, and only shows as a contradiction if a question happens to expose it.
 - **Overflow isn't among the spec's unknowns,** so no candidate overflows.
+- **Which calculation "best divides"?** We take the one that leaves the fewest candidates on
+  average, among some dozens that are built for those that remain. A tie goes to the shortest.
 
 ## Rules that must always hold
 1. The imitation gives every answer that I supplied, digit for digit.
@@ -14,5 +17,20 @@
 3. Every candidate that's left is listed, and no other.
 4. If my answers contradict each other, I'm told which ones, and I'm given no imitation.
 5. Each question divides the remaining candidates as well as any that was built, or is marked as a
-   check. It never depends on how my device rounds a number that I key in.
+   check. Unless it repeats one of mine, it doesn't depend on how my device rounds a keyed number.
 6. Each candidate does the arithmetic that its description says, in integers alone.
+
+## Other rules
+- Answers are compared as numbers, so 1.50 is 1.5 and -0 is 0. One with more significant digits than
+  the display is refused, and the question is asked again.
+- A display has from 3 to 30 digits. A number has at most 5,000, and an exponent from -9999 to 9999.
+- A check may repeat an earlier calculation. The report names any answer that nothing has checked.
+- While the answers are contradictory, no more are accepted until one is dropped.
+- An answer keeps its number when another is dropped. A skipped question is never asked again.
+- If several candidates are left, the imitation is the first one listed, with its highest
+  min-exponent. At the prompt, it says when the others would answer differently.
+- A decimal display that hides no digits never rounds, so its rounding is listed as `any`.
+- A minus sign applies after its number is keyed in and rounded, and before `*` and `/`.
+- Dividing by zero is an error, and an error anywhere in a calculation is its answer.
+- `flush` and `error` judge a result after it's rounded.
+- `imitate` stops with exit code 2 at the first calculation that it can't read.
