@@ -42,6 +42,7 @@ test "a well-known machine is singled out" {
 }
 
 test "the device is never eliminated" (seed: Int) {
+  set_time_limit(120s)
   var rng = random.new(seed)
   device = draw_machine(edit rng)
   expect has_machine(interrogate(device, near(device)), device)

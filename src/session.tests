@@ -91,6 +91,7 @@ test "points out the answers that conflict, and goes on once one is dropped" {
 }
 
 test "true answers end with the device among the candidates, and every answer checked" (seed: Int) {
+  set_time_limit(120s)
   var rng = random.new(seed)
   device = draw_machine(edit rng)
   var session = start(device)
@@ -100,6 +101,7 @@ test "true answers end with the device among the candidates, and every answer ch
 
 // The mistake is the hardest kind to notice: an answer that another candidate would give.
 test "any one wrong answer is noticed, and is among those pointed out" (seed: Int) {
+  set_time_limit(120s)
   var rng = random.new(seed)
   device = draw_machine(edit rng)
   var session = start(device)

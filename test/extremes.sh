@@ -1,0 +1,19 @@
+#!/bin/sh
+# The largest inputs, through the built program.
+set -e
+
+# The deepest exponents, before any other answer has narrowed the family.
+code=0
+printf '1e-9999*1e-9999 = 0\n1e9999*1e9999/7 = 1\n' | "$PROGRAM" ask --display 30 > out || code=$?
+test "$code" = 1
+grep -q '2\. 1e9999\*1e9999/7 = 1, where the other answers allow' out
+
+widest='--base 16 --digits 15 --guard exact --rounding ceiling --underflow gradual'
+widest="$widest --min-exponent -1100 --display 30"
+"$PROGRAM" simulate $widest > out
+grep -qF "whatfloat imitate $widest" out
+
+# One calculation with a million steps, and then a number with 5,000 digits.
+{ yes '1+' | head -n 499999 | tr -d '\n'; echo 1; printf '0.'; yes 9 | head -n 4999 | tr -d '\n'; } > in
+"$PROGRAM" imitate $widest < in > out
+printf '500000\n1\n' | diff - out
