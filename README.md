@@ -69,8 +69,7 @@ that it's rounded like any result. If you'll rely on that, supply such an answer
 Proved, for the calls that return:
 - The step that drops digits picks the neighbor that its rounding rule calls for. Choosing which
   digits to drop is only tested.
-- When one rounded result is said to hold for a range of min-exponents, it's the same for each of
-  them. Carrying that through a whole calculation is only tested.
+- When a calculation's result is said to hold for a range of min-exponents, it's the same for each.
 - When a calculation splits a range of candidates, each is in exactly one part.
 - Of the scores that it's given, the planner picks a lowest. Working them out is only tested.
 

@@ -50,6 +50,10 @@ pub data Arithmetic {
   min_exponent: MinExponent,
 }
 
+pub fn Arithmetic.with_min_exponent(self, min_exponent: MinExponent) -> Arithmetic {
+  Arithmetic { ..self, min_exponent }
+}
+
 pub type Operator = add | subtract | multiply | divide
 
 // Returns none for a division by zero.
@@ -142,5 +146,5 @@ fn Arithmetic.store_gradually(self, number: Unrounded) -> Outcome {
 pub proof fn same_down_to_is_true(unit: Arithmetic, number: Unrounded, lower: MinExponent) {
   require unit.store(number).same_down_to <= lower <= unit.min_exponent
 
-  claim Arithmetic { ..unit, min_exponent: lower }.store(number).value == unit.store(number).value
+  claim unit.with_min_exponent(lower).store(number).value == unit.store(number).value
 }

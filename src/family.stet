@@ -15,7 +15,7 @@ pub fn Group.highest(self) -> MinExponent { @top.arithmetic.min_exponent }
 pub fn Group.size(self) -> Int { @highest() - @lowest + 1 }
 
 pub fn Group.member(self, min_exponent: MinExponent) -> Machine {
-  Machine { ..@top, arithmetic: Arithmetic { ..@top.arithmetic, min_exponent } }
+  Machine { ..@top, arithmetic: @top.arithmetic.with_min_exponent(min_exponent) }
 }
 
 pub fn count(groups: [Group]) -> Int { groups.sum(group => group.size()) }

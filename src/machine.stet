@@ -1,5 +1,5 @@
 // A whole device: an arithmetic, and the display that it's seen through.
-import ./arithmetic { Arithmetic, Operator, Outcome, lowest_min_exponent }
+import ./arithmetic { Arithmetic, MinExponent, Operator, Outcome, lowest_min_exponent }
 import ./calculation { Calculation }
 import ./convert { convert_big }
 import ./digits { Float, Unrounded }
@@ -62,3 +62,46 @@ pub fn evaluate(unit: Arithmetic, program: [Instruction]) -> Outcome {
 }
 
 fn pop(edit stack: List<Float>) -> Float { stack.pop() else panic("the parser gives each operand") }
+
+// Carries `same_down_to_is_true` from one rounded result through a whole calculation.
+pub proof fn evaluates_alike(unit: Arithmetic, program: [Instruction], lower: MinExponent) {
+  spec other = unit.with_min_exponent(lower)
+
+  require evaluate(unit, program) returns _, evaluate(other, program) returns _
+  require evaluate(unit, program).same_down_to <= lower <= unit.min_exponent
+
+  claim evaluate(other, program).value == evaluate(unit, program).value
+
+  ends_alike(unit, program, lower, 0)
+}
+
+// If the two have the same stack after `done` instructions, they have it after the next one too.
+proof fn ends_alike(unit: Arithmetic, program: [Instruction], lower: MinExponent, done: Int) {
+  spec other = unit.with_min_exponent(lower)
+
+  require evaluate(unit, program) returns _, evaluate(other, program) returns _
+  require evaluate(unit, program).same_down_to <= lower <= unit.min_exponent
+  require evaluate.given(unit, program).reaches(done), evaluate.given(other, program).reaches(done)
+  require evaluate.given(unit, program).after(done).stack
+    == evaluate.given(other, program).after(done).stack
+  decreases program.size - done
+
+  claim evaluate(other, program).value == evaluate(unit, program).value
+
+  if evaluate.given(unit, program).reaches(done + 1) {
+    same_down_to_only_rises(unit, program, done + 1)
+    ends_alike(unit, program, lower, done + 1)
+  }
+}
+
+proof fn same_down_to_only_rises(unit: Arithmetic, program: [Instruction], done: Int) {
+  require evaluate(unit, program) returns _, evaluate.given(unit, program).reaches(done)
+  decreases program.size - done
+
+  claim evaluate.given(unit, program).after(done).same_down_to
+    <= evaluate(unit, program).same_down_to
+
+  if evaluate.given(unit, program).reaches(done + 1) {
+    same_down_to_only_rises(unit, program, done + 1)
+  }
+}
