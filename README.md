@@ -70,7 +70,8 @@ Proved, for the calls that return:
 - The step that drops digits picks the neighbor that its rounding rule calls for. Choosing which
   digits to drop is only tested.
 - When a calculation's result is said to hold for a range of min-exponents, it's the same for each.
-- When a calculation splits a range of candidates, each is in exactly one part.
+- When a calculation splits a range of candidates, each is in exactly one part, and gives that
+  part's reading.
 - Of the scores that it's given, the planner picks a lowest. Working them out is only tested.
 
 Checked on every run: before an imitation is offered, it does every supplied calculation again, and

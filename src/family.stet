@@ -5,7 +5,7 @@ import ./arithmetic { Arithmetic, Guard, MinExponent, Underflow, is_precision, l
 import ./calculation { Calculation }
 import ./digits { Base, Rounding }
 import ./display { Display, Reading, Shortening, Width }
-import ./machine { Machine, evaluate, key_in }
+import ./machine { Machine, evaluate, evaluates_alike, key_in }
 
 // The machine `top`, and its like with each lower min_exponent as far as `lowest`.
 pub data Group { top: Machine, lowest: MinExponent }
@@ -16,6 +16,18 @@ pub fn Group.size(self) -> Int { @highest() - @lowest + 1 }
 
 pub fn Group.member(self, min_exponent: MinExponent) -> Machine {
   Machine { ..@top, arithmetic: @top.arithmetic.with_min_exponent(min_exponent) }
+}
+
+// Whether the device is one of the group's members.
+pub spec fn is_member(device: Machine, group: Group) -> Bool {
+  group.lowest <= device.arithmetic.min_exponent <= group.highest() and is_like(device, group.top)
+}
+
+// Whether the two differ in nothing but their min_exponent.
+pub spec fn is_like(one: Machine, other: Machine) -> Bool {
+  one.display == other.display
+    and Arithmetic { ..one.arithmetic, min_exponent: 0 }
+      == Arithmetic { ..other.arithmetic, min_exponent: 0 }
 }
 
 pub fn count(groups: [Group]) -> Int { groups.sum(group => group.size()) }
@@ -61,6 +73,11 @@ pub data Part { group: Group, reading: Reading }
 pub fn Group.split(self, calculation: Calculation) -> List<Part> {
   // The parts follow on from each other, so each member is in exactly one.
   claim if @lowest <= @highest() { tiles(result, @highest(), @lowest) }
+  claim if @lowest > @highest() { result.is_empty() }
+
+  // A part is the same machine as the group, and its reading is what each of its members shows.
+  claim every part in result { is_like(part.group.top, @top) }
+  claim every part in result { speaks_for_members(part, calculation) }
 
   program = key_in(@top.arithmetic, calculation)
   var parts = List<Part>(), highest: Int = @highest()
@@ -71,10 +88,21 @@ pub fn Group.split(self, calculation: Calculation) -> List<Part> {
       tiles(parts, @highest(), highest + 1)
     }
 
+    invariant every part in parts { is_like(part.group.top, @top) }
+    invariant every part in parts { speaks_for_members(part, calculation) }
+
     top = @member(highest)
     outcome = evaluate(top.arithmetic, program)
     lowest = max(outcome.same_down_to, @lowest)
     reading = top.display.show(outcome.value, top.arithmetic.base)
+    prove every device: Machine {
+      if is_member(device, Group { top, lowest }) and device.answer(calculation) returns shown {
+        shown == reading
+      }
+    } by {
+      evaluates_alike(top.arithmetic, program, device.arithmetic.min_exponent)
+    }
+
     if parts.last()?.reading == reading {
       parts[parts.size - 1].group.lowest = lowest
     } else {
@@ -85,6 +113,14 @@ pub fn Group.split(self, calculation: Calculation) -> List<Part> {
   }
 
   parts
+}
+
+spec fn speaks_for_members(part: Part, calculation: Calculation) -> Bool {
+  every device: Machine {
+    if is_member(device, part.group) and device.answer(calculation) returns shown {
+      shown == part.reading
+    }
+  }
 }
 
 spec fn tiles(parts: [Part], highest: Int, lowest: Int) -> Bool {
