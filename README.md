@@ -72,6 +72,7 @@ Proved, for the calls that return:
 - When a calculation's result is said to hold for a range of min-exponents, it's the same for each.
 - When a calculation splits a range of candidates, each is in exactly one part, and gives that
   part's reading.
+- An answer keeps each candidate that gives it, and no candidate that gives another.
 - Of the scores that it's given, the planner picks a lowest. Working them out is only tested.
 
 Checked on every run: before an imitation is offered, it does every supplied calculation again, and
@@ -79,7 +80,7 @@ has to give the same digits.
 
 Only tested:
 - The arithmetic agrees with a model in exact fractions, and with IEEE and Python's decimal floats.
-- A candidate is eliminated only by an answer that it can't give, and all that are left are listed.
+- All the candidates that are left are listed.
 - A device in the family is never eliminated. If any one of its answers is mistyped, and no question
   is skipped, that's noticed and the answer is among those pointed out.
 - Every candidate that's left holds the numbers in a dividing question exactly.

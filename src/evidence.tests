@@ -1,5 +1,5 @@
 import ./machine { Machine }
-import ./samples { hp, near, parsed }
+import ./samples { hp, members, near, parsed }
 
 table Probe | text: Str {
   third     | "2/3"
@@ -10,12 +10,6 @@ table Probe | text: Str {
 
 type Action = add(Probe, u16) | remove(u8)
 type Actions = List<Action> where it.size <= 8
-
-fn members(groups: [Group]) -> List<Machine> {
-  groups.flat_map(group => {
-    List.filled_by(group.size(), below => group.member(group.highest() - below))
-  })
-}
 
 // The numbers of the answers that this machine doesn't give.
 fn misses(device: Machine, answers: [(Int, Answer)]) -> List<Int> {

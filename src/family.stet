@@ -8,7 +8,7 @@ import ./display { Display, Reading, Shortening, Width }
 import ./machine { Machine, evaluate, evaluates_alike, key_in }
 
 // The machine `top`, and its like with each lower min_exponent as far as `lowest`.
-pub data Group { top: Machine, lowest: MinExponent }
+pub data Group { top: Machine, lowest: MinExponent } where lowest <= top.arithmetic.min_exponent
 
 pub fn Group.highest(self) -> MinExponent { @top.arithmetic.min_exponent }
 
@@ -21,6 +21,10 @@ pub fn Group.member(self, min_exponent: MinExponent) -> Machine {
 // Whether the device is one of the group's members.
 pub spec fn is_member(device: Machine, group: Group) -> Bool {
   group.lowest <= device.arithmetic.min_exponent <= group.highest() and is_like(device, group.top)
+}
+
+pub spec fn is_among(device: Machine, groups: [Group]) -> Bool {
+  any group in groups { is_member(device, group) }
 }
 
 // Whether the two differ in nothing but their min_exponent.
@@ -72,8 +76,7 @@ pub data Part { group: Group, reading: Reading }
 // Divides the group by what its members answer, from the highest min_exponent down.
 pub fn Group.split(self, calculation: Calculation) -> List<Part> {
   // The parts follow on from each other, so each member is in exactly one.
-  claim if @lowest <= @highest() { tiles(result, @highest(), @lowest) }
-  claim if @lowest > @highest() { result.is_empty() }
+  claim tiles(result, @highest(), @lowest)
 
   // A part is the same machine as the group, and its reading is what each of its members shows.
   claim every part in result { is_like(part.group.top, @top) }
@@ -127,7 +130,6 @@ spec fn tiles(parts: [Part], highest: Int, lowest: Int) -> Bool {
   parts.size > 0
     and parts[0].group.highest() == highest
     and parts[parts.size - 1].group.lowest == lowest
-    and (every part in parts { part.group.lowest <= part.group.highest() })
     and (every i in 1..parts.size { parts[i].group.highest() == parts[i - 1].group.lowest - 1 })
 }
 
@@ -138,12 +140,42 @@ pub Answer is Shown {
   fn text(self) -> Text { "{@calculation.text} = {@reading}" }
 }
 
+// What the device shows when it does the calculation by itself. Neither holds if that panics.
+pub spec fn gives(device: Machine, answer: Answer) -> Bool {
+  device.answer(answer.calculation) returns _
+    and device.answer(answer.calculation) == answer.reading
+}
+
+pub spec fn misses(device: Machine, answer: Answer) -> Bool {
+  device.answer(answer.calculation) returns _
+    and device.answer(answer.calculation) != answer.reading
+}
+
+// Each candidate that was there is on one side or the other, and never on the wrong one.
+pub spec fn is_sifted(device: Machine, was_there: Bool, answer: Answer, sifted: Sifted) -> Bool {
+  agrees = is_among(device, sifted.agreeing)
+  differs = is_among(device, sifted.differing)
+  was_there == (agrees or differs)
+    and not (differs and gives(device, answer))
+    and not (agrees and misses(device, answer))
+}
+
 pub data Sifted { agreeing: List<Group> = [], differing: List<Group> = [] }
 
 // Separates the candidates that give this answer from those that don't.
 pub fn sift(groups: [Group], answer: Answer) -> Sifted {
+  claim every device: Machine { is_sifted(device, is_among(device, groups), answer, result) }
+
+  // So none is repeated.
+  claim total(result.agreeing) + total(result.differing) == total(groups)
+
   var all = Sifted {}
-  for sifted in parallel.map(groups, group => group.sift(answer)) {
+  for at, sifted in parallel.map(groups, group => group.sift(answer)) {
+    invariant total(all.agreeing) + total(all.differing) == total(groups[..at])
+    invariant every device: Machine {
+      is_sifted(device, is_among(device, groups[..at]), answer, all)
+    }
+
     all.agreeing.extend(sifted.agreeing)
     all.differing.extend(sifted.differing)
   }
@@ -152,8 +184,27 @@ pub fn sift(groups: [Group], answer: Answer) -> Sifted {
 }
 
 fn Group.sift(self, answer: Answer) -> Sifted {
+  claim every device: Machine { is_sifted(device, is_member(device, self), answer, result) }
+  claim total(result.agreeing) + total(result.differing) == @size()
+
   var sifted = Sifted {}
-  for part in @split(answer.calculation) {
+  parts = @split(answer.calculation)
+  for at, part in parts {
+    invariant every group in sifted.agreeing { is_like(group.top, @top) }
+    invariant every group in sifted.differing { is_like(group.top, @top) }
+    invariant total(sifted.agreeing) + total(sifted.differing)
+      == if at == 0 { 0 } else { @highest() - parts[at - 1].group.lowest + 1 }
+    invariant every device: Machine {
+      is_sifted(
+        device,
+        at > 0
+          and is_member(device, self)
+          and device.arithmetic.min_exponent >= parts[at - 1].group.lowest,
+        answer,
+        sifted,
+      )
+    }
+
     edit side = if part.reading == answer.reading { sifted.agreeing } else { sifted.differing }
     if side.last()?.lowest == part.group.highest() + 1 {
       side[side.size - 1].lowest = part.group.lowest
@@ -164,6 +215,8 @@ fn Group.sift(self, answer: Answer) -> Sifted {
 
   sifted
 }
+
+pub spec fn total(groups: [Group]) -> Int { groups.sum(group => group.size()) }
 
 // Counts the candidates that give each reading.
 pub fn tally(groups: [Group], calculation: Calculation) -> Map<Reading, Int> {

@@ -1,10 +1,5 @@
-import ./samples { double, hp, parsed, pocket, system_360 }
-
-fn members(groups: [Group]) -> List<Machine> {
-  groups.flat_map(
-    group => List.filled_by(group.size(), below => group.member(group.highest() - below))
-  )
-}
+import random
+import ./samples { double, draw_machine, hp, members, parsed, pocket, system_360 }
 
 test "the family has each well-known machine once" {
   device = each(hp, pocket, system_360, double)
@@ -55,6 +50,41 @@ test "sifting keeps just the candidates that give the answer, tried one by one" 
 
   counts = tally(groups, calculation)
   expect counts.get(reading) == agreeing.size and counts.values().sum() == everyone.size
+}
+
+// Its numbers are as small as base^-600, so that products underflow anywhere in the range.
+fn draw_calculation(edit rng: random.Rng, base: Base, depth: Int) -> Text {
+  if depth == 0 {
+    place = -rng.below([3, 30, 600][rng.below(3)])
+    return ["{base}^{place}", "{rng.below(1000)}e{place}", "-{rng.below(10)}"][rng.below(3)]
+  }
+
+  left = draw_calculation(edit rng, base, depth - 1)
+  right = draw_calculation(edit rng, base, rng.below(depth))
+  "({left} {["+", "-", "*", "*", "/"][rng.below(5)]} {right})"
+}
+
+test "any calculation divides a whole range as its members do, tried one by one" (seed: Int) {
+  set_time_limit(120s)
+  var rng = random.new(seed)
+  device = draw_machine(edit rng)
+  groups = in_base(device.arithmetic.base, device.display.width)
+    .filter(group => { group.member(device.arithmetic.min_exponent) == device })
+
+  calculation = parsed(draw_calculation(edit rng, device.arithmetic.base, 3))
+  reading = device.answer(calculation)
+  var expected = Sifted {}, counts = Map<Reading, Int>()
+  for member in members(groups) {
+    shown = member.answer(calculation)
+    edit side = if shown == reading { expected.agreeing } else { expected.differing }
+    side.push(Group { top: member, lowest: member.arithmetic.min_exponent })
+    counts.increment(shown)
+  }
+
+  sifted = sift(groups, Answer { calculation, reading })
+  expect members(sifted.agreeing) == members(expected.agreeing)
+  expect members(sifted.differing) == members(expected.differing)
+  expect tally(groups, calculation) == counts
 }
 
 test "a product at the end of the range splits off the last candidate" {

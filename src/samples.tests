@@ -70,6 +70,12 @@ pub fn has_machine(groups: [Group], device: Machine) -> Bool {
   groups.any(group => group.lowest <= limit <= group.highest() and group.member(limit) == device)
 }
 
+pub fn members(groups: [Group]) -> List<Machine> {
+  groups.flat_map(group => {
+    List.filled_by(group.size(), below => group.member(group.highest() - below))
+  })
+}
+
 // Any member of the family, though often one at an end of the range of exponents.
 pub fn draw_machine(edit rng: random.Rng) -> Machine {
   groups = family.in_base(Base.all[rng.below(Base.all.size)], rng.between(3, 30))
