@@ -72,7 +72,8 @@ Proved, for the calls that return:
 - When a calculation's result is said to hold for a range of min-exponents, it's the same for each.
 - When a calculation splits a range of candidates, each is in exactly one part, and gives that
   part's reading.
-- An answer keeps each candidate that gives it, and no candidate that gives another.
+- However answers are added and dropped, the candidates that are left are just those that give them
+  all. An answer's rivals are just those that give all the others, but not that one.
 - Of the scores that it's given, the planner picks a lowest. Working them out is only tested.
 
 Checked on every run: before an imitation is offered, it does every supplied calculation again, and

@@ -12,7 +12,7 @@ type Action = add(Probe, u16) | remove(u8)
 type Actions = List<Action> where it.size <= 8
 
 // The numbers of the answers that this machine doesn't give.
-fn misses(device: Machine, answers: [(Int, Answer)]) -> List<Int> {
+fn missed(device: Machine, answers: [(Int, Answer)]) -> List<Int> {
   answers
     .filter(((_, answer)) => device.answer(answer.calculation) != answer.reading)
     .map(pair => pair.0)
@@ -44,9 +44,9 @@ test "survivors miss no answer, and an answer's rivals miss only that one" (acti
   }
 
   expect evidence.entries.map(entry => (entry.number, entry.answer)) == answers
-  expect members(evidence.survivors) == everyone.filter(device => misses(device, answers) == [])
+  expect members(evidence.survivors) == everyone.filter(device => missed(device, answers) == [])
   for entry in evidence.entries {
     expect members(entry.rivals)
-      == everyone.filter(device => misses(device, answers) == [entry.number])
+      == everyone.filter(device => missed(device, answers) == [entry.number])
   }
 }

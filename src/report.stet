@@ -12,8 +12,12 @@ import ./options
 pub fn imitation(evidence: Evidence) -> Machine? {
   claim (result is none) == evidence.survivors.is_empty()
   claim if result is some(device) { reproduces(device, evidence.entries) }
+  claim if result is some(device) { family.is_among(device, evidence.survivors) }
 
   device = (try evidence.survivors.first()).top
+
+  // So the check below never finds a different reading.
+  prove every entry in evidence.entries { not family.misses(device, entry.answer) }
 
   // Sifting deals in ranges, so this does each calculation again on the one machine.
   if not reproduces(device, evidence.entries) { panic("a survivor gives every answer") }
