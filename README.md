@@ -67,8 +67,8 @@ that it's rounded like any result. If you'll rely on that, supply such an answer
 ## What's proved, and what's tested
 
 Proved, for the calls that return:
-- The step that drops digits picks the neighbor that its rounding rule calls for. Choosing which
-  digits to drop is only tested.
+- Rounding keeps a number's first digits, as many as were asked for, and picks the neighbor that its
+  rule calls for.
 - When a calculation's result is said to hold for a range of min-exponents, it's the same for each.
 - When a calculation splits a range of candidates, each is in exactly one part, and gives that
   part's reading.

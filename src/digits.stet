@@ -1,4 +1,5 @@
 // Whole numbers as digits in a base, and the ways to drop the last few of them.
+part proofs/digits
 
 // Every radix is 2^twos * 5^fives. They're all even, so half of a unit is a whole digit.
 pub table Base | radix: Int | twos: Int | fives: Int {
@@ -30,11 +31,23 @@ pub fn powers_of(radix: Int) -> List<i128> {
   }
 }
 
-pub fn Base.power(self, exponent: Int) -> i128 { powers[Int(self)][exponent] }
+pub fn Base.power(self, exponent: Int) -> i128 {
+  claim exponent >= 0 and result == @radix.power(exponent)
+
+  proof table_has_power(self, exponent)
+  powers[Int(self)][exponent]
+}
 
 // Zero has no digits.
 pub fn Base.digit_count(self, number: i128) -> Int {
-  powers[Int(self)].partition_point(power => power <= number)
+  claim result >= 0 and number < @radix.power(result)
+  claim result == 0 or @radix.power(result - 1) <= number
+
+  count = powers[Int(self)].partition_point(power => power <= number)
+  proof table_has_power(self, count - 1)
+  proof table_has_power(self, count)
+  proof table_is_full(self)
+  count
 }
 
 pub table Rounding | word: Str   | meaning: Str {
@@ -49,6 +62,7 @@ pub table Rounding | word: Str   | meaning: Str {
 // The number digits * base^exponent, with a sign. If it has a tail, its true magnitude is larger
 // than that, by less than one in the last digit.
 pub data Unrounded { is_negative: Bool, digits: i128, exponent: Int, has_tail: Bool = false }
+  where digits >= 0
 
 // The number significand * base^exponent.
 pub data Float { significand: i128, exponent: Int }
@@ -57,25 +71,60 @@ pub const zero = Float { significand: 0, exponent: 0 }
 
 pub fn Float.negated(self) -> Float { Float { significand: -@significand, exponent: @exponent } }
 
-// Returns how many whole units the number's magnitude rounds to.
-fn count_units(number: Unrounded, unit: i128, rounding: Rounding) -> i128 {
-  require number.digits >= 0, unit >= 2, unit % 2 == 0
+// Whether the number is `zero`, or has exactly `count` digits.
+pub spec fn is_normal(number: Float, base: Base, count: Int) -> Bool {
+  number == zero
+    or base.radix.power(count - 1) <= number.significand.abs() < base.radix.power(count)
+}
 
-  // The true magnitude, in halves of its last digit. A tail counts as one half, which is on the
-  // same side of every whole unit and half unit as the real tail is.
-  spec halves = 2 * number.digits + if number.has_tail { 1 } else { 0 }
-  spec error = 2 * result * unit - halves
+// What each rounding means: whether it takes magnitude / unit to the whole number `units`.
+pub spec fn is_rounding(
+  magnitude: Int,
+  unit: Int,
+  is_negative: Bool,
+  rounding: Rounding,
+  units: Int,
+) -> Bool {
+  error = units * unit - magnitude
 
   // The result is a neighbor of the true value, so a value that fits isn't changed.
-  claim -2 * unit < error < 2 * unit
-  claim match rounding {
+  -unit < error < unit and match rounding {
     :chop => error <= 0
-    :half_up => -unit < error <= unit
-    :half_even => -unit <= error <= unit and (error.abs() != unit or result % 2 == 0)
-    :floor => if number.is_negative { error >= 0 } else { error <= 0 }
-    :ceiling => if number.is_negative { error <= 0 } else { error >= 0 }
-    :to_odd => error == 0 or result % 2 == 1
+    :half_up => -unit < 2 * error <= unit
+    :half_even => -unit <= 2 * error <= unit and (2 * error.abs() != unit or units % 2 == 0)
+    :floor => if is_negative { error >= 0 } else { error <= 0 }
+    :ceiling => if is_negative { error <= 0 } else { error >= 0 }
+    :to_odd => error == 0 or units % 2 == 1
   }
+}
+
+// The magnitude, in halves of its last digit. A tail counts as one half, which is on the same side
+// of every whole unit and half unit as the real tail is.
+pub spec fn halves(number: Unrounded) -> Int {
+  2 * number.digits + if number.has_tail { 1 } else { 0 }
+}
+
+// Whether the number's magnitude rounds to units * base^place.
+pub spec fn rounds_to(
+  number: Unrounded,
+  base: Base,
+  place: Int,
+  rounding: Rounding,
+  units: Int,
+) -> Bool {
+  if place > number.exponent {
+    unit = base.radix.power(place - number.exponent)
+    is_rounding(halves(number), 2 * unit, number.is_negative, rounding, units)
+  } else {
+    not number.has_tail and units == number.digits * base.radix.power(number.exponent - place)
+  }
+}
+
+// Returns how many whole units the number's magnitude rounds to.
+fn count_units(number: Unrounded, unit: i128, rounding: Rounding) -> i128 {
+  require unit >= 2, unit % 2 == 0
+
+  claim is_rounding(halves(number), 2 * unit, number.is_negative, rounding, result)
 
   kept = number.digits / unit
   dropped = number.digits - kept * unit
@@ -116,9 +165,20 @@ pub fn Unrounded.trailing_place(self, base: Base) -> Int {
 pub fn Unrounded.round_at(self, base: Base, place: Int, rounding: Rounding) -> Unrounded {
   require not @has_tail or place > @exponent
 
+  claim result.is_negative == @is_negative and not result.has_tail
+  claim result.exponent == max(place, @exponent)
+  claim rounds_to(
+    self,
+    base,
+    place,
+    rounding,
+    result.digits * base.radix.power(result.exponent - place),
+  )
+
   dropped_count = place - @exponent
   if dropped_count <= 0 { return self }
 
+  proof power_grows_with_exponent(base.radix, base.digit_count(@digits), dropped_count)
   units = if dropped_count <= base.digit_count(@digits) {
     count_units(self, base.power(dropped_count), rounding)
   } else {
@@ -131,11 +191,30 @@ pub fn Unrounded.round_at(self, base: Base, place: Int, rounding: Rounding) -> U
 
 // Returns zero, or a Float of exactly `count` digits. So equal numbers are equal Floats.
 pub fn Unrounded.round_to(self, base: Base, count: Int, rounding: Rounding) -> Float {
+  require count >= 1
+
+  // The place of the last digit that's kept, unless rounding carries into a new one.
+  spec last = @exponent + base.digit_count(@digits) - count
+
+  claim is_normal(result, base, count) and (result == zero) == (@digits == 0)
+  claim if @digits > 0 {
+    (result.significand < 0) == @is_negative
+      and last <= result.exponent <= last + 1
+      and rounds_to(
+        self,
+        base,
+        last,
+        rounding,
+        result.significand.abs() * base.radix.power(result.exponent - last),
+      )
+  }
+
   if @digits == 0 { return zero }
 
   var place = @leading_place(base) - count + 1
   rounded = @round_at(base, place, rounding)
   var magnitude = rounded.digits * base.power(rounded.exponent - place)
+  proof keeps_its_length(self, base, count, base.digit_count(@digits), rounding, magnitude)
   if magnitude == base.power(count) {  // Rounding carried into a new digit.
     magnitude = base.power(count - 1)
     place += 1
