@@ -69,6 +69,8 @@ that it's rounded like any result. If you'll rely on that, supply such an answer
 Proved, for the calls that return:
 - Rounding keeps a number's first digits, as many as were asked for, and picks the neighbor that its
   rule calls for.
+- The adder keeps the guard digits that its description names. Products, quotients and `exact` sums
+  are rounded as their true values would be. A result that's in range is only rounded.
 - When a calculation's result is said to hold for a range of min-exponents, it's the same for each.
 - When a calculation splits a range of candidates, each is in exactly one part, and gives that
   part's reading.

@@ -1,6 +1,8 @@
 // A software float. An operation fills a wide register, and `store` then rounds that and applies
 // the rule for underflow.
-import ./digits { Base, Float, Rounding, Unrounded, zero }
+part proofs/arithmetic
+
+import ./digits { Base, Float, Rounding, Unrounded, halves, is_normal, is_rounding, zero }
 
 // How many digits of the smaller operand the adder keeps, below the larger one's last digit.
 pub table Guard | word: Str | count: Int {
@@ -56,8 +58,110 @@ pub fn Arithmetic.with_min_exponent(self, min_exponent: MinExponent) -> Arithmet
 
 pub type Operator = add | subtract | multiply | divide
 
+// Whether the number is numerator / denominator * base^exponent, cut off after a whole digit, with
+// a tail just if something was cut off.
+pub spec fn is_fraction(
+  number: Unrounded,
+  numerator: Int,
+  denominator: Int,
+  exponent: Int,
+) -> Bool {
+  number.exponent == exponent
+    and (numerator == 0 or number.is_negative == (numerator < 0))
+    and number.digits * denominator <= numerator.abs() < (number.digits + 1) * denominator
+    and number.has_tail == (number.digits * denominator != numerator.abs())
+}
+
+// What an adder's description means.
+pub spec fn is_sum(number: Unrounded, unit: Arithmetic, left: Float, right: Float) -> Bool {
+  if left == zero {
+    return is_fraction(number, right.significand, 1, right.exponent)
+  }
+
+  if right == zero {
+    return is_fraction(number, left.significand, 1, left.exponent)
+  }
+
+  if left.exponent >= right.exponent {
+    is_aligned_sum(number, unit, left, right)
+  } else {
+    is_aligned_sum(number, unit, right, left)
+  }
+}
+
+pub spec fn is_aligned_sum(
+  number: Unrounded,
+  unit: Arithmetic,
+  large: Float,
+  small: Float,
+) -> Bool {
+  radix = unit.base.radix
+  shift = radix.power(large.exponent - small.exponent)
+  kept = match unit.guard {
+    :no_digits => 0
+    :one => 1
+    :two => 2
+    :three => 3
+    :exact => {
+      exact = large.significand * shift + small.significand
+      return is_fraction(number, exact * radix.power(2), shift, large.exponent - 2)
+    }
+  }
+
+  // The smaller operand is cut off toward zero, `kept` digits below the larger one's last.
+  cut = small.significand * radix.power(kept) / shift
+  is_fraction(number, large.significand * radix.power(kept) + cut, 1, large.exponent - kept)
+}
+
+pub spec fn is_quotient(number: Unrounded, unit: Arithmetic, left: Float, right: Float) -> Bool {
+  extra = left.exponent - right.exponent - number.exponent
+  numerator = left.significand * right.significand.sign() * unit.base.radix.power(extra)
+  extra >= 0 and is_fraction(number, numerator, right.significand.abs(), number.exponent)
+}
+
+// A tail is below the first digit that rounding drops.
+pub spec fn can_be_rounded(number: Unrounded, unit: Arithmetic) -> Bool {
+  not number.has_tail or number.digits >= unit.base.radix.power(unit.digits)
+}
+
+// So rounding an exact sum or a quotient gives what rounding its true value would.
+pub proof fn tail_rounds_alike(
+  number: Unrounded,
+  numerator: Int,
+  denominator: Int,
+  unit: Int,
+  rounding: Rounding,
+  units: Int,
+) {
+  require is_fraction(number, numerator, denominator, number.exponent), unit >= 2, unit % 2 == 0
+  require is_rounding(halves(number), 2 * unit, number.is_negative, rounding, units)
+
+  claim is_rounding(numerator.abs(), denominator * unit, number.is_negative, rounding, units)
+
+  spec half = unit / 2
+  compares_alike(number, numerator, denominator, units * unit - unit)
+  compares_alike(number, numerator, denominator, units * unit - half)
+  compares_alike(number, numerator, denominator, units * unit)
+  compares_alike(number, numerator, denominator, units * unit + half)
+  compares_alike(number, numerator, denominator, units * unit + unit)
+  prove denominator * unit == 2 * (denominator * half)
+}
+
 // Returns none for a division by zero.
 pub fn Arithmetic.operate(self, left: Float, operator: Operator, right: Float) -> Unrounded? {
+  proved require is_normal(left, @base, @digits), is_normal(right, @base, @digits)
+
+  claim (result is none) == (operator is :divide and right.significand == 0)
+  claim if result is some(number) {
+    can_be_rounded(number, self) and match operator {
+      :add => is_sum(number, self, left, right)
+      :subtract => is_sum(number, self, left, Float { ..right, significand: -right.significand })
+      :multiply =>
+        is_fraction(number, left.significand * right.significand, 1, left.exponent + right.exponent)
+      :divide => is_quotient(number, self, left, right)
+    }
+  }
+
   match operator {
     :add => @sum(left, right)
     :subtract => @sum(left, right.negated())
@@ -71,6 +175,10 @@ fn signed(number: i128, exponent: Int) -> Unrounded {
 }
 
 fn Arithmetic.sum(self, left: Float, right: Float) -> Unrounded {
+  proved require is_normal(left, @base, @digits), is_normal(right, @base, @digits)
+
+  claim is_sum(result, self, left, right) and can_be_rounded(result, self)
+
   if left == zero { return signed(right.significand, right.exponent) }
   if right == zero { return signed(left.significand, left.exponent) }
 
@@ -82,17 +190,26 @@ fn Arithmetic.sum(self, left: Float, right: Float) -> Unrounded {
   widened = small.significand * guard_unit
   aligned = widened / shift_unit
   total = signed(large.significand * guard_unit + aligned, large.exponent - @guard.count)
+  proof shift_may_stop_short(self, large, small, aligned)
+  proof fixed_guard_sum(self, large, small, aligned, total)
   if @guard is not :exact or aligned * shift_unit == widened { return total }
 
   // If the digits that were lost should have been subtracted, they borrow from the last one.
   borrow = if (small.significand < 0) == total.is_negative { 0 } else { 1 }
-  Unrounded { ..total, digits: total.digits - borrow, has_tail: true }
+  sticky = Unrounded { ..total, digits: total.digits - borrow, has_tail: true }
+  proof sticky_sum(self, large, small, aligned, sticky)
+  sticky
 }
 
 // The quotient has at least one digit more than the arithmetic keeps.
 fn Arithmetic.quotient(self, left: Float, right: Float) -> Unrounded {
+  proved require is_normal(left, @base, @digits), is_normal(right, @base, @digits), right != zero
+
+  claim is_quotient(result, self, left, right) and can_be_rounded(result, self)
+
   dividend = left.significand * @base.power(@digits + 1)
   whole = dividend / right.significand
+  proof long_quotient(@base.radix, @digits, left.significand, right.significand)
   Unrounded {
     ..signed(whole, left.exponent - right.exponent - @digits - 1),
     has_tail: whole * right.significand != dividend,
@@ -105,6 +222,16 @@ pub data Outcome { value: Float?, same_down_to: MinExponent = lowest_min_exponen
 
 pub fn Arithmetic.store(self, number: Unrounded) -> Outcome {
   claim result.same_down_to <= @min_exponent
+  claim if result.value is some(value) {
+    is_normal(value, @base, @digits)
+  } else {
+    @underflow is :error
+  }
+
+  // A number that's in range is only rounded.
+  claim if number.digits == 0 or number.leading_place(@base) >= @min_exponent {
+    result.value == number.round_to(@base, @digits, @rounding)
+  }
 
   if @underflow is :gradual { return @store_gradually(number) }
 

@@ -2,7 +2,7 @@
 import ./arithmetic { Arithmetic, MinExponent, Operator, Outcome, lowest_min_exponent }
 import ./calculation { Calculation }
 import ./convert { convert_big }
-import ./digits { Float, Unrounded }
+import ./digits { Float, Unrounded, is_normal }
 import ./display { Display, Reading }
 
 pub data Machine { arithmetic: Arithmetic, display: Display }
@@ -39,6 +39,8 @@ pub fn evaluate(unit: Arithmetic, program: [Instruction]) -> Outcome {
 
   var stack = List<Float>(), same_down_to = lowest_min_exponent
   for instruction in program {
+    invariant every number in stack { is_normal(number, unit.base, unit.digits) }
+
     unrounded = match instruction {
       :load(number) => number
       :negate => {
