@@ -1,26 +1,24 @@
 import random
-import ./samples { double, hp, near }
-
-// Reads the table as a person would, and returns a line for each combination in each row.
-fn expand(table: Str) -> List<Text> {
-  table.lines()[1..].flat_map(line => {
-    var combinations: List<Text> = [""]
-    for cell in line.words() {
-      combinations = combinations.flat_map(start => cell.split(',').map(word => "{start} {word}"))
-    }
-
-    combinations
-  })
-}
+import ./machine { Machine }
+import ./samples { are_same_groups, double, draw_machine, hp, near, read_table }
 
 test "every candidate is listed once, and no other" (seed: Int, percent: u8) {
+  set_time_limit(120s)
   var rng = random.new(seed), chosen = List<Group>()
-  for group in near(hp) + near(double) {
-    if rng.below(100) < percent { chosen.push(Group { ..group, lowest: -60 - rng.below(2) }) }
+  device = draw_machine(edit rng)
+  width = device.display.width
+  other = Machine { ..draw_machine(edit rng), display: device.display }
+  for group in Set.of(near(device) + near(other)) {
+    if rng.below(100) >= percent { continue }
+
+    // A range, a single candidate, or a range with a gap in it.
+    kind = rng.below(4)
+    lowest = [-60, -61, group.highest(), -62][kind]
+    chosen.push(Group { ..group, lowest })
+    if kind == 3 { chosen.push(Group { top: group.member(-64), lowest: -1100 }) }
   }
 
-  expect expand(format(chosen)).sorted()
-    == chosen.map(group => " " + row_of(group).join(" ")).sorted()
+  expect are_same_groups(read_table(format(chosen), width), chosen)
 }
 
 test "candidates that are alike share a row" {

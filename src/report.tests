@@ -1,5 +1,8 @@
+import random
 import ./family { Answer, Group }
-import ./samples { hp, parsed, system_360 }
+import ./samples {
+  are_same_groups, described, draw_machine, hp, near, parsed, read_table, system_360,
+}
 
 test "describes the one candidate that's left" {
   var evidence = Evidence.new([Group { top: system_360, lowest: -66 }])
@@ -34,4 +37,53 @@ test "lists all the candidates that are left, and says why there are several" {
   expect finished.starts_with("1,002 candidates are left, which the questions couldn't separate.")
   expect finished.contains("-1100..-99") and finished.contains("--min-exponent -99 ")
   expect conclusion(evidence, false).contains("which haven't been separated yet.")
+}
+
+test "a report's table, count and command read back as the survivors" (seed: Int) {
+  set_time_limit(120s)
+  var rng = random.new(seed)
+  device = draw_machine(edit rng)
+  tiny = "{device.arithmetic.base}^-{rng.below(1100)}"
+  var evidence = Evidence.new(near(device))
+  for text in rng.sample(["2/3", "(4/3 - 1)*3 - 1", "{tiny}/3", "{tiny}*7"], rng.below(4)) {
+    evidence.add(Answer { calculation: parsed(text), reading: device.answer(parsed(text)) })
+  }
+
+  paragraphs = conclusion(evidence, false).split_text("\n\n").list()
+  listed = read_table(paragraphs[1], device.display.width)
+  expect are_same_groups(listed, evidence.survivors)
+
+  count = listed.sum(group => group.highest() - group.lowest + 1)
+  expect paragraphs[0].starts_with("{count.with_commas()} candidates are left")
+  command = paragraphs[paragraphs.size - 1].trim()
+  expect described(command.trim_prefix("whatfloat imitate ")) == listed[0].top
+}
+
+// What the description says of the machine whose option has this value.
+fn says(option: Str, value: Str, row: Str) -> Text {
+  others =
+    "--base 10 --digits 12 --guard 0 --rounding chop --underflow flush --display-rounding chop"
+  words = others.split_text("--")
+    .map(pair => if pair.starts_with("{option} ") { "{option} {value} " } else { "{pair}" })
+  description = describe(described("{words.join("--")} --min-exponent -99 --display 10"))
+  description.lines().filter_map(line => line.strip_prefix(row)).join("").trim()
+}
+
+test says {
+  "guard", "0", "Guard digits"             => "none"
+  "guard", "1", "Guard digits"             => "1"
+  "guard", "2", "Guard digits"             => "2"
+  "guard", "3", "Guard digits"             => "3"
+  "guard", "exact", "Guard digits"         => "enough to round every sum from its exact value"
+  "rounding", "chop", "Rounding"           => "toward zero"
+  "rounding", "half-up", "Rounding"        => "to nearest, with ties away from zero"
+  "rounding", "half-even", "Rounding"      => "to nearest, with ties to an even digit"
+  "rounding", "floor", "Rounding"          => "toward minus infinity"
+  "rounding", "ceiling", "Rounding"        => "toward plus infinity"
+  "rounding", "to-odd", "Rounding"         => "to the neighbor whose last digit is odd"
+  "underflow", "flush", "Underflow"        => "a result below 10^-99 becomes 0"
+  "underflow", "gradual", "Underflow"      => "a result below 10^-99 loses digits one by one"
+  "underflow", "error", "Underflow"        => "a result below 10^-99 is an error"
+  "display-rounding", "half-up", "Display" => "10 decimal digits, rounded to nearest, with ties away from zero"
+  "digits", "10", "Display"                => "10 decimal digits, with none hidden"
 }

@@ -1,11 +1,13 @@
 // Machines and calculations that several modules' tests use.
+import cli
 import random
 import ./arithmetic { Arithmetic }
 import ./calculation { Calculation }
-import ./display { Display }
+import ./display { Display, Width }
 import ./digits { Base }
 import ./family { Group }
 import ./machine { Machine }
+import ./options { MachineOptions }
 
 pub fn parsed(text: Str) -> Calculation {
   calculation.parse(text) catch _ { panic("a bad sample") }
@@ -82,4 +84,57 @@ pub fn draw_machine(edit rng: random.Rng) -> Machine {
   group = groups[rng.below(groups.size)]
   limits = [group.highest(), group.highest() - 9, rng.between(group.lowest, group.highest()), -1100]
   group.member(limits[rng.below(limits.size)])
+}
+
+// The machine that `imitate` would run, given these options.
+pub fn described(options: Str) -> Machine {
+  chosen = cli.parse<MachineOptions>("whatfloat", options.words().list()) catch e {
+    panic("{options}: {e}")
+  }
+
+  chosen.machine()
+}
+
+// Reads a table of candidates as a user would, who passes one choice from each of a row's cells to
+// the option that its heading names.
+pub fn read_table(table: Str, width: Width) -> List<Group> {
+  headings = table.lines()[0].words().list()
+  table.lines()[1..].flat_map(row => {
+    var combinations: List<Map<Text, Text>> = [Map()]
+    for column, cell in row.words().list() {
+      combinations = combinations.flat_map(chosen => {
+        cell.split(',').map(word => {
+          var more = copy chosen
+          more[headings[column]] = word
+          more
+        })
+      })
+    }
+
+    combinations.map(chosen => read_choices(chosen, width))
+  })
+}
+
+fn read_choices(take chosen: Map<Text, Text>, width: Width) -> Group {
+  range = chosen.swap_remove("min-exponent") else panic("there's a column for the range")
+  (lowest, highest) = range.cut_text("..")
+  is_any = chosen.get("display-rounding") == "any"
+  if is_any { _ = chosen.swap_remove("display-rounding") }
+  options = chosen.map((heading, word) => "--{heading} {word}").join(" ")
+  top = described("{options} --min-exponent {highest else lowest} --display {width}")
+
+  // A display's rounding doesn't matter just if it shows every digit.
+  unit = top.arithmetic
+  expect is_any
+    == (unit.base is :decimal and unit.digits <= width
+      or unit.base is :centesimal and 2 * unit.digits <= width)
+  Group { top, lowest: lowest.to_int() else panic("a range starts with a number") }
+}
+
+// Whether the lists have the same groups, each once, in any order.
+pub fn are_same_groups(some_groups: [Group], others: [Group]) -> Bool {
+  distinct = Set.of(some_groups)
+  distinct.size == some_groups.size
+    and some_groups.size == others.size
+    and distinct == Set.of(others)
 }
