@@ -24,7 +24,8 @@
 - Answers are compared as numbers, so 1.50 is 1.5 and -0 is 0. One with more significant digits than
   the display is refused, and the question is asked again.
 - A display has from 3 to 30 digits. A number has at most 5,000, and an exponent from -9999 to 9999.
-- A check may repeat an earlier calculation. The report names any answer that nothing has checked.
+- A check may repeat a calculation that I volunteered, or a question whose numbers every remaining
+  candidate holds. The report names any answer that nothing has checked.
 - While the answers are contradictory, no more are accepted until one is dropped.
 - An answer keeps its number when another is dropped. A skipped question is never asked again.
 - If several candidates are left, the imitation is the first one listed, with its highest

@@ -84,6 +84,7 @@ has to give the same digits.
 Only tested:
 - The arithmetic agrees with a model in exact fractions, and with IEEE and Python's decimal floats.
 - All the candidates that are left are listed.
-- A device in the family is never eliminated. If any one of its answers is mistyped, and no question
-  is skipped, that's noticed and the answer is among those pointed out.
-- Every candidate that's left holds the numbers in a dividing question exactly.
+- A device in the family is never eliminated. If any one of its answers is mistyped, and nothing
+  is skipped or dropped first, that's noticed and the answer is among those pointed out.
+- Each question is the best that was built, or a check. Every candidate that's left holds its numbers
+  exactly, unless it repeats a calculation of your own.

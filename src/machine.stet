@@ -18,6 +18,15 @@ pub fn Machine.hides_digits(self) -> Bool {
   not base.is_decimal() or base.fives * @arithmetic.digits > @display.width
 }
 
+// Whether each of the calculation's numbers goes in unchanged.
+pub fn Machine.holds_numbers(self, calculation: Calculation) -> Bool {
+  chopping = Arithmetic { ..@arithmetic, rounding: :chop }
+  key_in(chopping, calculation).all(instruction => {
+    :load(number) = instruction else return true
+    chopping.store(number).value == number.round_to(chopping.base, chopping.digits, :ceiling)
+  })
+}
+
 // A calculation's step, with its number already in the machine's base.
 pub type Instruction = load(Unrounded) | negate | apply(Operator)
 

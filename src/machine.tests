@@ -16,3 +16,16 @@ test shown {
   system_360, "0.1"          => "0.09999996"
   system_360, "16^-65/2 + 1" => "error"
 }
+
+fn holds(device: Machine, text: Str) -> Bool { device.holds_numbers(parsed(text)) }
+
+test holds {
+  double, "1/3 - 0.125 + 0" => true
+  double, "1 + 0.1"         => false
+  double, "-2^-1074"        => true
+  double, "2^-1075"         => false
+  hp, "1.000000001*1e-99"   => true
+  hp, "1.0000000001"        => false
+  hp, "1e-100"              => false
+  system_360, "16^-66"      => false
+}

@@ -9,12 +9,12 @@ pub type Purpose = divide | check
 pub data Question { calculation: Calculation, purpose: Purpose }
 
 // Returns none if there's nothing more to ask.
-pub fn next_question(evidence: Evidence, skipped: [Text]) -> Question? {
+pub fn next_question(evidence: Evidence, skipped: [Text], volunteered: [Text]) -> Question? {
   if best_division(evidence.survivors, skipped) is some(calculation) {
     return Question { calculation, purpose: :divide }
   }
 
-  Question { calculation: try best_check(evidence, skipped), purpose: :check }
+  Question { calculation: try best_check(evidence, skipped, volunteered), purpose: :check }
 }
 
 // The calculations that haven't been skipped, shortest first.
@@ -42,15 +42,21 @@ fn best_division(groups: [Group], skipped: [Text]) -> Calculation? {
 // Good divisions leave no redundancy, so a mistyped answer would lead quietly to the wrong machine.
 // Checks go on until a second answer has ruled out each candidate that only one had. The survivors
 // all agree on them, so an answer to one either confirms them or is a contradiction.
-fn best_check(evidence: Evidence, skipped: [Text]) -> Calculation? {
+fn best_check(evidence: Evidence, skipped: [Text], volunteered: [Text]) -> Calculation? {
   survivor = (try evidence.survivors.first()).top
   asked = evidence.entries.map(entry => entry.answer.calculation.text)
   if pool(questions.final_checks(evidence.survivors), skipped + asked).first() is some(unasked) {
     return unasked
   }
 
+  // A question was built for the candidates of its time. If an earlier answer has been dropped
+  // since, those that are left now may not hold its numbers.
+  repeats = pool(asked, skipped).filter(repeat => {
+    volunteered.has(repeat.text) or evidence.survivors.all(group => group.top.holds_numbers(repeat))
+  })
+
   // A repeat always rules out its own rivals, but a new question is preferred if it does as well.
-  choices = pool(questions.build(evidence.survivors), skipped + asked) + pool(asked, skipped)
+  choices = pool(questions.build(evidence.survivors), skipped + asked) + repeats
   rivals = evidence.entries.flat_map(entry => entry.rivals)
   scores =
     parallel.map(choices, check => family.tally(rivals, check).get(survivor.answer(check)) else 0)

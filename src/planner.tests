@@ -1,20 +1,10 @@
 import random
 import ./arithmetic { Arithmetic }
-import ./convert { convert_big }
 import ./display { Display, Shortening }
 import ./family { Answer }
 import ./machine { Machine }
-import ./samples { double, draw_machine, has_machine, hp, near, pocket, system_360 }
-
-// Whether the machine with the least range in the group takes each number in unchanged.
-fn holds_every_number(group: Group, question: Calculation) -> Bool {
-  unit = group.top.arithmetic
-  question.steps.all(step => {
-    :enter(number) = step else return true
-    keyed = convert_big(number.whole, number.exponent, number.base, unit.base, unit.digits)
-    last_held = max(keyed.leading_place(unit.base) - unit.digits + 1, unit.smallest_place())
-    not keyed.has_tail and keyed.trailing_place(unit.base) >= last_held
-  })
+import ./samples {
+  double, draw_machine, has_machine, holds_every_number, hp, near, pocket, system_360,
 }
 
 // Asks until nothing divides the candidates, and returns those that are left.

@@ -3,6 +3,7 @@ import cli
 import random
 import ./arithmetic { Arithmetic }
 import ./calculation { Calculation }
+import ./convert { convert_big }
 import ./display { Display, Width }
 import ./digits { Base }
 import ./family { Group }
@@ -84,6 +85,17 @@ pub fn draw_machine(edit rng: random.Rng) -> Machine {
   group = groups[rng.below(groups.size)]
   limits = [group.highest(), group.highest() - 9, rng.between(group.lowest, group.highest()), -1100]
   group.member(limits[rng.below(limits.size)])
+}
+
+// Whether the machine with the least range in the group takes each number in unchanged.
+pub fn holds_every_number(group: Group, question: Calculation) -> Bool {
+  unit = group.top.arithmetic
+  question.steps.all(step => {
+    :enter(number) = step else return true
+    keyed = convert_big(number.whole, number.exponent, number.base, unit.base, unit.digits)
+    last_held = max(keyed.leading_place(unit.base) - unit.digits + 1, unit.smallest_place())
+    not keyed.has_tail and keyed.trailing_place(unit.base) >= last_held
+  })
 }
 
 // The machine that `imitate` would run, given these options.

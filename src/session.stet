@@ -22,6 +22,8 @@ pub type Session {
   width: Width,
   evidence: Evidence,
   skipped: List<Text> = [],
+  // The calculations that the user chose.
+  volunteered: List<Text> = [],
   // This is none once there's nothing more to ask.
   pub readonly question: Question? = none,
 }
@@ -34,7 +36,9 @@ pub fn Session.new(take candidates: List<Group>, width: Width) -> Session {
   session
 }
 
-fn Session.plan(edit self) { @question = planner.next_question(@evidence, @skipped) }
+fn Session.plan(edit self) {
+  @question = planner.next_question(@evidence, @skipped, @volunteered)
+}
 
 pub fn Session.prompt(self) -> Text {
   if @ending() is :contradicted {
@@ -73,8 +77,9 @@ fn Session.obey(edit self, line: Str) -> Text {
   }
 
   if line.cut('=') is (asked, some(shown)) {
-    parsed = calculation.parse(asked)
-    return @record(Answer { calculation: parsed, reading: parse_reading(shown, @width) })
+    answer = Answer { calculation: calculation.parse(asked), reading: parse_reading(shown, @width) }
+    @volunteered.push(answer.calculation.text)
+    return @record(answer)
   }
 
   question = @question else return @calculate(line)

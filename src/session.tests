@@ -1,7 +1,10 @@
 import random
 import ./arithmetic { Arithmetic }
+import ./digits { Base }
+import ./display { Reading }
 import ./machine { Machine }
-import ./samples { draw_machine, has_machine, hp, near }
+import ./questions
+import ./samples { double, draw_machine, has_machine, holds_every_number, hp, near, parsed }
 
 fn start(device: Machine) -> Session { Session.new(near(device), device.display.width) }
 
@@ -137,4 +140,140 @@ test "a device whose range is beyond the family's isn't mistaken for the deepest
   }
 
   expect session.ending() == :contradicted
+}
+
+// A user, who remembers what they've typed.
+data User {
+  device: Machine,
+  skipped: List<Text> = [],
+  volunteered: List<Text> = [],
+  // The numbers of the answers that were mistyped.
+  slips: List<Int> = [],
+}
+
+// How many candidates a question would leave, added up over each one that the device might be.
+fn total_left(groups: [Group], text: Str) -> Int {
+  question = parsed(text)
+  parts = groups.flat_map(group => group.split(question))
+  var alike = Map<Reading, Int>()
+  for part in parts { alike.get_or_insert(part.reading, 0) += part.group.size() }
+  parts.sum(part => part.group.size() * (alike.get(part.reading) else panic("it was counted")))
+}
+
+// Rule 5 in NOTES.md.
+fn User.judge(self, session: Session) {
+  question = session.question else return
+  text = question.calculation.text
+  survivors = session.evidence.survivors
+  expect not @skipped.has(text)
+  expect @volunteered.has(text)
+    or survivors.all(group => holds_every_number(group, question.calculation))
+
+  built = questions.build(survivors).filter(other => not @skipped.has(other))
+  ranks = built.map(other => (total_left(survivors, other), other.size))
+  undivided = family.count(survivors).pow(2)
+  match question.purpose {
+    :divide => {
+      rank = (total_left(survivors, text), text.size)
+      expect built.has(text) and rank.0 < undivided and rank == ranks.min()
+    }
+    :check =>
+      expect total_left(survivors, text) == undivided and ranks.all(rank => rank.0 == undivided)
+  }
+}
+
+// The device's own range, and a few others from every base.
+fn draw_candidates(edit rng: random.Rng, device: Machine) -> List<Group> {
+  all = near(device)
+    + Base.all.flat_map(base => rng.sample(family.in_base(base, device.display.width), 12))
+  Set.of(all).keys().filter(group => has_machine([group], device) or rng.chance(0.2))
+}
+
+type Action = answer | slip | skip | volunteer | drop
+
+fn User.act(edit self, edit session: Session, action: Action, edit rng: random.Rng) {
+  evidence = session.evidence
+  question = session.question?.calculation
+  if action is :drop or question is none {
+    entry = rng.choice(evidence.entries) else return
+    _ = session.reply("drop {entry.number}")
+    return
+  }
+
+  calculation = question else return
+  match action {
+    :answer | :drop => _ = session.reply(@device.answer(calculation).text())
+    :slip => {
+      other = rng.choice(evidence.survivors) else panic("there's a question")
+      @slips.push(evidence.next_number)
+      _ = session.reply(other.top.answer(calculation).text())
+    }
+    :skip => {
+      @skipped.push(calculation.text)
+      _ = session.reply("skip")
+    }
+    :volunteer => {
+      text = ["0.1*3 - 0.3", "2^-70 + 1/7", "1e-30*1e-9"][rng.below(3)]
+      @volunteered.push(text)
+      _ = session.reply("{text} = {@device.answer(parsed(text))}")
+    }
+  }
+}
+
+test "whatever is skipped or dropped, each question is the best one, and its numbers are exact" (
+  seed: Int,
+) {
+  set_time_limit(120s)
+  var rng = random.new(seed)
+  device = draw_machine(edit rng)
+  var user = User { device }
+  var session = Session.new(draw_candidates(edit rng, device), device.display.width)
+  for _ in 0..rng.below(12) {
+    user.judge(session)
+    action = Action.all[rng.weighted([3.0, 1.0, 1.0, 0.5, 1.0]) else panic("they're positive")]
+    user.act(edit session, action, edit rng)
+  }
+
+  for number in user.slips { _ = session.reply("drop {number}") }
+
+  // Skipping most questions gets down to the last choices, which are the repeats.
+  skip_chance = if rng.chance(0.25) { 0.9 } else { 0.0 }
+  while session.question is not none {
+    user.judge(session)
+    user.act(edit session, if rng.chance(skip_chance) { :skip } else { :answer }, edit rng)
+  }
+
+  expect has_machine(session.evidence.survivors, device)
+}
+
+// Returns the questions that are offered to a user who skips them all.
+fn Session.skip_all(edit self) -> List<Text> {
+  var offered = List<Text>()
+  while @question is some(question) {
+    offered.push(question.calculation.text)
+    _ = @reply("skip")
+  }
+
+  offered
+}
+
+test "a question for a base that a slip led to isn't repeated, unless the user supplied it" {
+  device = Machine { ..double, display: hp.display }
+  candidates = (near(hp) + near(device)).filter(
+    group => group.top.arithmetic.guard is :exact
+      and group.top.arithmetic.rounding is :half_up | :half_even
+  )
+  var session = Session.new(candidates, 10)
+  _ = session.reply(hp.answer((session.question else panic("two bases")).calculation).text())
+
+  stale = (session.question else panic("many decimal candidates")).calculation
+  expect not holds_every_number(Group { top: device, lowest: -1022 }, stale)
+  is_volunteered = each(false, true)
+  shown = device.answer(stale).text()
+  _ = session.reply(if is_volunteered { "{stale.text} = {shown}" } else { shown })
+  _ = session.reply("drop 1")
+  expect has_machine(session.evidence.survivors, device)
+
+  expect session.skip_all().has(stale.text) == is_volunteered
+  expect report.conclusion(session.evidence, true).contains("may be hidden:\n\n  2. {stale.text}")
 }
