@@ -76,7 +76,7 @@ Proved, for the calls that return:
   part's reading.
 - However answers are added and dropped, the candidates that are left are just those that give them
   all. An answer's rivals are just those that give all the others, but not that one.
-- Of the scores that it's given, the planner picks a lowest. Working them out is only tested.
+- Of the scores that it's given, the planner picks the first lowest. Working them out is only tested.
 
 Checked on every run: before an imitation is offered, it does every supplied calculation again, and
 has to give the same digits.

@@ -70,6 +70,11 @@ fn first_lowest(scores: [Int], limit: Int) -> Int? {
     0 <= at < scores.size and scores[at] < limit and scores.all(score => scores[at] <= score)
   }
 
+  // A tie goes to the first.
+  claim if result is some(at) {
+    every earlier in 0..at { scores[earlier] > scores[at] }
+  }
+
   at = try scores.find_min_by(score => score)
   if scores[at] < limit { at } else { none }
 }

@@ -4,7 +4,7 @@ import ./display { Display, Shortening }
 import ./family { Answer }
 import ./machine { Machine }
 import ./samples {
-  double, draw_machine, has_machine, holds_every_number, hp, near, pocket, system_360,
+  double, draw_machine, has_machine, holds_every_number, hp, near, parsed, pocket, system_360,
 }
 
 // Asks until nothing divides the candidates, and returns those that are left.
@@ -43,6 +43,18 @@ test "a skipped question gives way to the next best" {
   first = best_division(groups, []) else panic("these can be divided")
   second = best_division(groups, [first.text]) else panic("in more than one way")
   expect second.text != first.text and pairs_left(groups, first) <= pairs_left(groups, second)
+}
+
+test "of the questions that divide equally well, the shortest is asked first" {
+  floor = Machine { ..hp, arithmetic: Arithmetic { ..hp.arithmetic, rounding: :floor } }
+  groups = [hp, floor].map(top => Group { top, lowest: -99 })
+  separating =
+    questions.build(groups).filter(text => hp.answer(parsed(text)) != floor.answer(parsed(text)))
+  expect not separating.map(text => text.size).is_sorted()
+
+  var asked = List<Text>()
+  while best_division(groups, asked) is some(question) { asked.push(question.text) }
+  expect Set.of(asked) == Set.of(separating) and asked.map(text => text.size).is_sorted()
 }
 
 test "there's nothing to ask about no candidates" { expect best_division([], []) is none }
