@@ -1,5 +1,5 @@
 import random
-import ./samples { double, draw_machine, hp, members, parsed, pocket, system_360 }
+import ./samples { double, draw_machine, has_machine, hp, members, parsed, pocket, system_360 }
 
 test "the family has each well-known machine once" {
   device = each(hp, pocket, system_360, double)
@@ -7,6 +7,29 @@ test "the family has each well-known machine once" {
   limit = device.arithmetic.min_exponent
   homes = groups.filter(group => group.member(limit) == device)
   expect homes.size == 1 and homes[0].lowest <= limit <= homes[0].highest()
+}
+
+// The other tests draw their devices from the family, so they wouldn't miss one that it lacks.
+test "the family has each machine that README.md promises, once" (device: Machine, depth: u16) {
+  (fewest, most) = match device.arithmetic.base {
+    :binary => (10, 60)
+    :quaternary => (5, 30)
+    :octal => (4, 20)
+    :decimal => (3, 18)
+    :hexadecimal => (3, 15)
+    :centesimal => (2, 9)
+  }
+
+  digits = fewest + device.arithmetic.digits % (most - fewest + 1)
+  highest = if device.arithmetic.underflow is :gradual { 0 } else { 1 - digits }
+  min_exponent = max(highest - Int(depth), -1100)
+  var promised = Machine {
+    ..device,
+    arithmetic: Arithmetic { ..device.arithmetic, digits, min_exponent },
+  }
+
+  if not promised.hides_digits() { promised.display.shortening = :half_up }
+  expect whole(device.display.width).count(group => has_machine([group], promised)) == 1
 }
 
 test "the family's size" {

@@ -81,7 +81,13 @@ pub fn members(groups: [Group]) -> List<Machine> {
 
 // Any member of the family, though often one at an end of the range of exponents.
 pub fn draw_machine(edit rng: random.Rng) -> Machine {
-  groups = family.in_base(Base.all[rng.below(Base.all.size)], rng.between(3, 30))
+  base = Base.all[rng.below(Base.all.size)]
+  width = rng.between(3, 30)
+  draw_in_base(edit rng, base, width)
+}
+
+pub fn draw_in_base(edit rng: random.Rng, base: Base, width: Width) -> Machine {
+  groups = family.in_base(base, width)
   group = groups[rng.below(groups.size)]
   limits = [group.highest(), group.highest() - 9, rng.between(group.lowest, group.highest()), -1100]
   group.member(limits[rng.below(limits.size)])

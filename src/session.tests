@@ -4,9 +4,15 @@ import ./digits { Base }
 import ./display { Reading }
 import ./machine { Machine }
 import ./questions
-import ./samples { double, draw_machine, has_machine, holds_every_number, hp, near, parsed }
+import ./samples {
+  double, draw_in_base, draw_machine, has_machine, holds_every_number, hp, near, parsed,
+}
 
 fn start(device: Machine) -> Session { Session.new(near(device), device.display.width) }
+
+fn Session.calculation(self) -> Calculation {
+  (@question else panic("a question is open")).calculation
+}
 
 // Answers truthfully until the questions run out, and returns the last reply.
 fn Session.answer_all(edit self, device: Machine) -> Text {
@@ -93,40 +99,82 @@ test "points out the answers that conflict, and goes on once one is dropped" {
   expect session.reply("drop 3") == "" and session.answer_all(hp).contains("One candidate is left")
 }
 
+fn Session.expect_to_find(edit self, device: Machine) {
+  expect not @answer_all(device).contains("Nothing has checked")
+  expect @ending() == :identified and has_machine(@evidence.survivors, device)
+}
+
 test "true answers end with the device among the candidates, and every answer checked" (seed: Int) {
   set_time_limit(120s)
   var rng = random.new(seed)
   device = draw_machine(edit rng)
   var session = start(device)
-  expect not session.answer_all(device).contains("Nothing has checked")
-  expect session.ending() == :identified and has_machine(session.evidence.survivors, device)
+  session.expect_to_find(device)
+}
+
+// Mistypes the next answer, and gives all the others truly.
+fn Session.expect_to_notice(edit self, device: Machine, mistake: Str) {
+  text = @calculation().text
+  number = @evidence.next_number
+  ending = @reply(mistake) + @answer_all(device)
+  expect @ending() == :contradicted and not ending.contains("whatfloat imitate")
+  expect ending.contains("{number}. {text} = {mistake}, where the other answers allow")
+
+  _ = @reply("drop {number}")
+  _ = @answer_all(device)
+  expect @ending() == :identified and has_machine(@evidence.survivors, device)
 }
 
 // The mistake is the hardest kind to notice: an answer that another candidate would give.
+fn Session.slip_later(edit self, device: Machine, edit rng: random.Rng) {
+  for _ in 0..rng.below(12) {
+    if @question is some(question) and question.purpose is :divide {
+      _ = @reply(device.answer(question.calculation).text())
+    }
+  }
+
+  truth = device.answer(@calculation())
+  others = family.tally(@evidence.survivors, @calculation()).keys().filter(other => other != truth)
+  @expect_to_notice(device, rng.choice(others)?.text() else "777")
+}
+
 test "any one wrong answer is noticed, and is among those pointed out" (seed: Int) {
   set_time_limit(120s)
   var rng = random.new(seed)
   device = draw_machine(edit rng)
   var session = start(device)
-  for _ in 0..rng.below(12) {
-    if session.question is some(question) and question.purpose is :divide {
-      _ = session.reply(device.answer(question.calculation).text())
-    }
+  session.slip_later(device, edit rng)
+}
+
+// A session that starts as a user's does takes seconds, so these tests have few inputs to draw
+// from.
+type FewSeeds = Int where 0 <= it < 3
+
+test "from the whole family, a device is found, and a wrong answer is noticed" (
+  base: Base,
+  seed: FewSeeds,
+) {
+  set_time_limit(120s)
+  var rng = random.new(10 * base.radix + seed)
+  width = rng.between(3, 30)
+  device = draw_in_base(edit rng, base, width)
+  var truthful = Session.new(family.whole(width), width)
+  var careless = copy truthful
+  truthful.expect_to_find(device)
+  careless.slip_later(device, edit rng)
+}
+
+test "a first answer that leads to any base is noticed" (base: Base, other_base: Base) {
+  set_time_limit(120s)
+  var rng = random.new(1000 * base.radix + other_base.radix)
+  width = rng.between(3, 30)
+  device = draw_in_base(edit rng, base, width)
+  var session = Session.new(family.whole(width), width), other = device
+  while other.answer(session.calculation()) == device.answer(session.calculation()) {
+    other = draw_in_base(edit rng, other_base, width)
   }
 
-  calculation = (session.question else panic("the checks are still to come")).calculation
-  truth = device.answer(calculation)
-  others =
-    family.tally(session.evidence.survivors, calculation).keys().filter(other => other != truth)
-  mistake = rng.choice(others)?.text() else "777"
-  number = session.evidence.next_number
-  ending = session.reply(mistake) + session.answer_all(device)
-  expect session.ending() == :contradicted
-  expect ending.contains("{number}. {calculation.text} = {mistake}, where the other answers allow")
-
-  _ = session.reply("drop {number}")
-  _ = session.answer_all(device)
-  expect session.ending() == :identified and has_machine(session.evidence.survivors, device)
+  session.expect_to_notice(device, other.answer(session.calculation()).text())
 }
 
 test "a device whose range is beyond the family's isn't mistaken for the deepest candidate" {
@@ -264,9 +312,9 @@ test "a question for a base that a slip led to isn't repeated, unless the user s
       and group.top.arithmetic.rounding is :half_up | :half_even
   )
   var session = Session.new(candidates, 10)
-  _ = session.reply(hp.answer((session.question else panic("two bases")).calculation).text())
+  _ = session.reply(hp.answer(session.calculation()).text())
 
-  stale = (session.question else panic("many decimal candidates")).calculation
+  stale = session.calculation()
   expect not holds_every_number(Group { top: device, lowest: -1022 }, stale)
   is_volunteered = each(false, true)
   shown = device.answer(stale).text()
