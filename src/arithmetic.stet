@@ -138,13 +138,13 @@ pub proof fn tail_rounds_alike(
 
   claim is_rounding(numerator.abs(), denominator * unit, number.is_negative, rounding, units)
 
+  // Every rounding rule only compares the number with these five, which are all whole numbers.
   spec half = unit / 2
   compares_alike(number, numerator, denominator, units * unit - unit)
   compares_alike(number, numerator, denominator, units * unit - half)
   compares_alike(number, numerator, denominator, units * unit)
   compares_alike(number, numerator, denominator, units * unit + half)
   compares_alike(number, numerator, denominator, units * unit + unit)
-  prove denominator * unit == 2 * (denominator * half)
 }
 
 // Returns none for a division by zero.

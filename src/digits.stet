@@ -45,7 +45,6 @@ pub fn Base.digit_count(self, number: i128) -> Int {
 
   count = powers[Int(self)].partition_point(power => power <= number)
   proof table_has_power(self, count - 1)
-  proof table_has_power(self, count)
   proof table_is_full(self)
   count
 }

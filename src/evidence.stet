@@ -85,11 +85,8 @@ fn Evidence.apply(edit self, number: Int, answer: Answer) {
 
   spec before = @entries
   for edit entry in @entries { entry.rivals = family.sift(entry.rivals, answer).agreeing }
-  prove @entries.size == before.size
-  prove every at in 0..before.size {
-    @entries[at].answer == before[at].answer and @entries[at].number == before[at].number
-  }
 
+  // An earlier answer keeps just those of its rivals that give the new one.
   prove every at in 0..before.size {
     every device: Machine {
       if is_among(device, before[at].rivals) and gives(device, answer) {
@@ -109,6 +106,8 @@ fn Evidence.apply(edit self, number: Int, answer: Answer) {
   sifted = family.sift(@survivors, answer)
   @survivors = sifted.agreeing
   @entries.push(Entry { number, answer, rivals: sifted.differing })
+
+  // To miss only an earlier answer, a machine has to give the new one, and the other way around.
   prove every at in 0..before.size {
     every device: Machine {
       if misses_only(device, @entries, at) {

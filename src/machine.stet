@@ -48,6 +48,7 @@ pub fn evaluate(unit: Arithmetic, program: [Instruction]) -> Outcome {
 
   var stack = List<Float>(), same_down_to = lowest_min_exponent
   for instruction in program {
+    // The adder and the divider rely on this.
     invariant every number in stack { is_normal(number, unit.base, unit.digits) }
 
     unrounded = match instruction {

@@ -33,7 +33,6 @@ proof fn shift_may_stop_short(unit: Arithmetic, large: Float, small: Float, alig
     power_of_sum(unit.base.radix, unit.digits, unit.guard.count)
     power_grows_with_exponent(unit.base.radix, unit.digits + unit.guard.count, gap)
     prove widened.abs() < short <= full_shift(unit, large, small)
-    prove aligned == 0
   }
 }
 
@@ -53,14 +52,6 @@ proof fn fixed_guard_sum(
 
   claim if unit.guard is not :exact or aligned * shift == widened_by_guard(unit, small) {
     is_aligned_sum(total, unit, large, small)
-  } by {
-    cases unit.guard
-  }
-
-  if unit.guard is :exact and aligned * shift == widened_by_guard(unit, small) {
-    prove (large.significand * shift + small.significand) * unit.base.radix.power(2)
-      == whole * shift
-    prove (whole * shift).abs() == whole.abs() * shift and (whole * shift < 0) == (whole < 0)
   }
 }
 
@@ -85,7 +76,6 @@ proof fn sticky_sum(unit: Arithmetic, large: Float, small: Float, aligned: Int, 
     small.significand,
     aligned,
   )
-  prove lost.abs() < shift and (lost < 0) == (small.significand < 0)
   prove (large.significand * shift + small.significand) * unit.base.radix.power(2)
     == whole * shift + lost
   prove is_fraction(sticky, whole * shift + lost, shift, large.exponent - 2)
@@ -103,7 +93,6 @@ proof fn little_cancels(radix: Int, digits: Int, gap: Int, large: Int, small: In
 
   if gap <= 2 {
     power_of_sum(radix, 2 - gap, gap)
-    prove small * radix.power(2) == small * radix.power(2 - gap) * radix.power(gap)
     prove false
   }
 
@@ -111,7 +100,6 @@ proof fn little_cancels(radix: Int, digits: Int, gap: Int, large: Int, small: In
   prove radix.power(digits) == radix * radix.power(digits - 1)
   prove aligned.abs() * radix.power(gap) <= small.abs() * radix.power(2)
   prove aligned.abs() <= small.abs()
-  prove large.abs() * radix.power(2) >= 2 * radix.power(digits)
 }
 
 proof fn long_quotient(radix: Int, digits: Int, left: Int, right: Int) {
@@ -128,9 +116,6 @@ proof fn long_quotient(radix: Int, digits: Int, left: Int, right: Int) {
 
   power_of_sum(radix, digits - 1, digits + 1)
   power_of_sum(radix, digits, digits)
-  if left != 0 {
-    prove dividend.abs() >= radix.power(digits) * radix.power(digits)
-  }
 }
 
 // A fraction, and its digits with a half for its tail, are on the same side of any whole number.

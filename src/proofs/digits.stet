@@ -8,9 +8,7 @@ proof fn table_has_power(base: Base, exponent: Int) {
   }
 }
 
-proof fn table_is_full(base: Base) {
-  claim base.radix.power(powers[Int(base)].size) >= 1 << 127 by { cases base }
-}
+proof fn table_is_full(base: Base) { claim base.radix.power(powers[Int(base)].size) >= 1 << 127 }
 
 // Rounding to `count` digits leaves that many, or else a 1 and that many zeros.
 proof fn keeps_its_length(
@@ -30,9 +28,7 @@ proof fn keeps_its_length(
 
   if length > count {
     power_of_sum(radix, count - 1, length - count)
-    power_of_sum(radix, count, length - count)
   } else {
     power_of_sum(radix, length - 1, count - length)
-    power_of_sum(radix, length, count - length)
   }
 }
