@@ -20,7 +20,7 @@ test "the family has each machine that README.md promises, once" (device: Machin
     :centesimal => (2, 9)
   }
 
-  digits = fewest + device.arithmetic.digits % (most - fewest + 1)
+  digits = device.arithmetic.digits.clamp(fewest, most)
   highest = if device.arithmetic.underflow is :gradual { 0 } else { 1 - digits }
   min_exponent = max(highest - Int(depth), -1100)
   var promised = Machine {
