@@ -10,6 +10,9 @@
 - **Overflow isn't among the spec's unknowns,** so no candidate overflows.
 - **Which calculation "best divides"?** We take the one that leaves the fewest candidates on
   average, among some dozens that are built for those that remain. A tie goes to the shortest.
+- **What becomes of the answers that followed one that I drop?** They're kept, even if their
+  questions were built for another base, and so depend on how my device rounds a keyed number. Such
+  a question isn't asked again.
 
 ## Rules that must always hold
 1. The imitation gives every answer that I supplied, digit for digit.

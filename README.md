@@ -66,25 +66,35 @@ that it's rounded like any result. If you'll rely on that, supply such an answer
 
 ## What's proved, and what's tested
 
-Proved, for the calls that return:
-- Rounding keeps a number's first digits, as many as were asked for, and picks the neighbor that its
-  rule calls for.
-- The adder keeps the guard digits that its description names. Products, quotients and `exact` sums
-  are rounded as their true values would be. A result that's in range is only rounded.
-- When a calculation's result is said to hold for a range of min-exponents, it's the same for each.
-- When a calculation splits a range of candidates, each is in exactly one part, and gives that
-  part's reading.
-- However answers are added and dropped, the candidates that are left are just those that give them
-  all. An answer's rivals are just those that give all the others, but not that one.
+The proofs are about calls that return. That no calculation panics, as by overflowing a register, is
+only tested.
+
+Proved:
+- A candidate is eliminated only by an answer that it can't give. However answers are added and
+  dropped, those that are left are just the ones that give them all, when each does the calculations
+  by itself. The imitation is one of them. Reading what you type, and building the family that a
+  session starts from, are only tested.
+- For each answer, the program knows just which candidates give all the others, but not that one.
+  Turning those into the answers that a report points out is only tested.
+- Rounding keeps a number's first digits, as many as the machine has, and picks the neighbor that
+  its rule calls for. Converting a number to or from another base is only tested.
+- An adder with 0 to 3 guard digits cuts off the smaller operand just that far below the larger
+  one's last digit. Products, quotients and `exact` sums round as their true values would.
+- A result that's in range is only rounded. What becomes of one below the range is only tested.
 - Of the scores that it's given, the planner picks the first lowest. Working them out is only tested.
 
 Checked on every run: before an imitation is offered, it does every supplied calculation again, and
 has to give the same digits.
 
 Only tested:
-- The arithmetic agrees with a model in exact fractions, and with IEEE and Python's decimal floats.
-- All the candidates that are left are listed.
-- A device in the family is never eliminated. If any one of its answers is mistyped, and nothing
-  is skipped or dropped first, that's noticed and the answer is among those pointed out.
-- Each question is the best that was built, or a check. Every candidate that's left holds its numbers
+- Whole calculations agree with a model in exact fractions, and with IEEE and Python's decimal floats.
+- The family has each machine in the table above, once.
+- A report's table, count and command read back as just the candidates that are left, and its
+  description has the right words for each option.
+- A session with true answers ends with the device among the candidates. If any one answer is
+  mistyped, even so that it leads to another base, that's noticed and the answer is among those
+  pointed out. After a skip or a drop, the report may only name it as unchecked. A few dozen of these
+  sessions start from the whole family, and hundreds from the device's neighbors.
+- Whatever is skipped or dropped, each question divides the candidates as well as any that was built,
+  or is a check, and a tie goes to the shortest. Every candidate that's left holds its numbers
   exactly, unless it repeats a calculation of your own.
