@@ -32,3 +32,9 @@ test "what's shown reads back the same" (display: Display, base: Base, whole: In
   reading = display.show(Float { significand: whole, exponent }, base)
   expect parse_reading(reading.text(), display.width) == reading
 }
+
+test "a result of any size is shown" {
+  huge = Float { significand: 1, exponent: 3_000_000_000 }
+  expect Display { width: 10, shortening: :half_up }.show(huge, :binary).text()
+    == "9.816204234e903089986"
+}

@@ -17,3 +17,8 @@ grep -qF "whatfloat imitate $widest" out
 { yes '1+' | head -n 499999 | tr -d '\n'; echo 1; printf '0.'; yes 9 | head -n 4999 | tr -d '\n'; } > in
 "$PROGRAM" imitate $widest < in > out
 printf '500000\n1\n' | diff - out
+
+# A product of 500,000 factors, whose exponent doesn't fit in 32 bits.
+{ yes '2^9999*' | head -n 499999 | tr -d '\n'; echo 2^9999; } > in
+"$PROGRAM" imitate $widest < in > out
+echo 2.09929748495354720345010890867e1504999463 | diff - out
