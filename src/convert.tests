@@ -30,3 +30,30 @@ test "a number of fifty digits keeps its tail" {
   expect converted.round_to(:binary, 4, :ceiling).significand == 9
   expect converted.round_to(:binary, 4, :floor).significand == 8
 }
+
+type Positive = Int where it > 0
+type FarExponent = Int where -(1 << 58) <= it <= 1 << 58
+
+// These are too large to write out, so this extends the test above to them by halves.
+test "at any exponent, a product's digits are those of its factors' product" (
+  whole: Positive,
+  exponent: FarExponent,
+  from: Base,
+  to: Base,
+  count: Count,
+) {
+  product = convert(whole, exponent, from, to, count)
+  left = convert(whole, exponent / 2, from, to, count + 3)
+  right = convert(1, exponent - exponent / 2, from, to, count + 3)
+
+  // `step` is 0 for what a number is at least, and 1 for what it's at most.
+  bounds = [0, 1].map(step => {
+    factor = big.Integer.from_i128(right.digits + if right.has_tail { step } else { 0 })
+    digits = left.digits + if left.has_tail { step } else { 0 }
+    magnified(digits, to, left.exponent + right.exponent - product.exponent).mul(factor)
+  })
+
+  expect magnified(product.digits, to, 0).compare(bounds[1]) <= 0
+  expect bounds[0].compare(magnified(product.digits + 1, to, 0)) < 0
+  expect from == to or count < to.digit_count(product.digits) <= count + 3
+}
