@@ -4,7 +4,7 @@ import scan
 import ./arithmetic { Operator }
 import ./digits { Base }
 
-// Converting a number between bases takes time and memory that grow with its exponent.
+// This is far beyond any candidate's range, and keeps a product's exponent well inside an Int.
 const max_exponent = 9999
 
 // The number whole * base^exponent, as it was written: 1.5e-9, or 2^-24.

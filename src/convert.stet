@@ -3,8 +3,8 @@ import big
 import ./digits { Base, Unrounded, powers_of }
 
 // Logarithms to base 2 are in fixed point, with this as 1.
-const log_one = 1 << 32
-const log_five = 9_972_605_231
+const log_one = i128(1) << 64
+const log_five: i128 = 42_832_013_323_943_160_825
 
 const powers_of_five = powers_of(5)
 
@@ -17,7 +17,7 @@ fn find_scale(bit_count: Int, exponent: Int, from: Base, to: Base, count: Int) -
 
   // The margin covers the error in log_five, so this is never above the number's logarithm.
   log = (bit_count - 1 + twos) * log_one + fives * log_five - log_one / 16
-  place = log.floor_div(to.twos * log_one + to.fives * log_five) - count
+  place = Int(log.floor_div(to.twos * log_one + to.fives * log_five)) - count
   Scale { twos: twos - to.twos * place, fives: fives - to.fives * place, place }
 }
 
@@ -61,9 +61,52 @@ fn small_factor(twos: Int, fives: Int) -> i128? {
   (try powers_of_five.get(max(fives, 0))).checked_mul(Base.binary.power(max(twos, 0)))
 }
 
+// The power of five may be far too long to write out. So this works from bounds on it, and tightens
+// them until both give the same digits. That nearly always takes one round.
 fn scale_big(whole: big.Integer, scale: Scale) -> Unrounded {
-  numerator = whole.magnitude.mul(big_factor(scale.twos, scale.fives))
-  denominator = big_factor(-scale.twos, -scale.fives)
+  var bit_count = 4096  // Shorter powers are quicker to write out than to bound.
+  loop {
+    bounds = bound_power_of_five(scale.fives.abs(), bit_count)
+    number = scale_with(whole, scale, bounds.low, bounds.shift)
+    if bounds.low == bounds.high or number == scale_with(whole, scale, bounds.high, bounds.shift) {
+      return number
+    }
+
+    bit_count *= 2
+  }
+}
+
+// A number is from low * 2^shift to high * 2^shift.
+data Bounds { low: big.Nat, high: big.Nat, shift: Int }
+
+// The bounds have about this many bits, and are equal if that's plenty for the power itself.
+fn bound_power_of_five(exponent: Int, bit_count: Int) -> Bounds {
+  five = big.Nat.from_u64(5)
+  if 3 * exponent <= bit_count {
+    power = five.pow(exponent)
+    return Bounds { low: power, high: power, shift: 0 }
+  }
+
+  root = bound_power_of_five(exponent / 2, bit_count)
+  odd_factor = five.pow(exponent % 2)
+  low = root.low.mul(root.low).mul(odd_factor)
+  high = root.high.mul(root.high).mul(odd_factor)
+  excess = max(high.bit_length() - bit_count, 0)
+  Bounds {
+    low: low.shr(excess),
+    high: high.shr(excess).add(big.Nat.from_u64(1)),
+    shift: 2 * root.shift + excess,
+  }
+}
+
+// Applies the scale, with power * 2^shift in place of its power of five.
+fn scale_with(whole: big.Integer, scale: Scale, power: big.Nat, shift: Int) -> Unrounded {
+  twos = scale.twos + scale.fives.sign() * shift
+  var numerator = whole.magnitude.shl(max(twos, 0))
+  var denominator = big.Nat.from_u64(1).shl(max(-twos, 0))
+  edit side = if scale.fives >= 0 { numerator } else { denominator }
+  side = side.mul(power)
+
   division = numerator.div_rem(denominator) else panic("a power isn't zero")
   Unrounded {
     is_negative: whole.negative,
@@ -71,8 +114,4 @@ fn scale_big(whole: big.Integer, scale: Scale) -> Unrounded {
     digits: division.quotient.to_integer().to_i128() else panic("the scale leaves few digits"),
     exponent: scale.place,
   }
-}
-
-fn big_factor(twos: Int, fives: Int) -> big.Nat {
-  big.Nat.from_u64(5).pow(max(fives, 0)).shl(max(twos, 0))
 }

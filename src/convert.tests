@@ -1,4 +1,4 @@
-type Exponent = Int where -1200 <= it <= 1200
+type Exponent = Int where -2200 <= it <= 2200
 type Count = Int where 1 <= it <= 12
 
 // Returns whole * base^exponent, times a constant that makes it a whole number.
@@ -56,4 +56,18 @@ test "at any exponent, a product's digits are those of its factors' product" (
   expect magnified(product.digits, to, 0).compare(bounds[1]) <= 0
   expect bounds[0].compare(magnified(product.digits + 1, to, 0)) < 0
   expect from == to or count < to.digit_count(product.digits) <= count + 3
+}
+
+// Only a bound of thousands of bits tells these from the power of two that they're so close to.
+test "a long number is on the right side of a boundary" {
+  exponent = each(-5000, 5000)
+  power = big.Integer.from_int(if exponent < 0 { 5 } else { 2 }).pow(5000)
+  places = min(exponent, 0)
+  exact = convert_big(power, places, :decimal, :binary, 10)
+  expect not exact.has_tail and exact.leading_place(:binary) == exponent
+
+  for (step, leading) in [(-1, exponent - 1), (1, exponent)] {
+    near = convert_big(power.add_int(step), places, :decimal, :binary, 10)
+    expect near.has_tail and near.leading_place(:binary) == leading
+  }
 }
