@@ -325,3 +325,13 @@ test "a question for a base that a slip led to isn't repeated, unless the user s
   expect session.skip_all().has(stale.text) == is_volunteered
   expect report.conclusion(session.evidence, true).contains("may be hidden:\n\n  2. {stale.text}")
 }
+
+test "an answer that a report shows can be pasted back" {
+  var session = start(hp)
+  _ = session.reply("1e9999*10 = 10e9999")
+  expect session.farewell().contains("\n  1e9999*10 = 1e10000\n")
+
+  var resumed = start(hp)
+  expect resumed.reply("  1e9999*10 = 1e10000") == ""
+  expect resumed.evidence.survivors == session.evidence.survivors
+}
