@@ -28,7 +28,17 @@ test "a tie shows how the display rounds" {
   expect shown == ["0.01562", "0.01563", "0.01562"]
 }
 
-test "what's shown reads back the same" (display: Display, base: Base, whole: Int, exponent: i8) {
+// A calculation would need billions of factors to go beyond these.
+type Reachable = Int where -(1 << 48) <= it <= 1 << 48
+
+test "what's shown reads back the same" (
+  display: Display,
+  base: Base,
+  whole: Int,
+  near: i8,
+  far: Reachable,
+) {
+  exponent = each(Int(near), far)
   reading = display.show(Float { significand: whole, exponent }, base)
   expect parse_reading(reading.text(), display.width) == reading
 }
