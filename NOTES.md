@@ -26,7 +26,8 @@
 ## Other rules
 - Answers are compared as numbers, so 1.50 is 1.5 and -0 is 0. One with more significant digits than
   the display is refused, and the question is asked again.
-- A display has from 3 to 30 digits. A number has at most 5,000, and an exponent from -9999 to 9999.
+- A display has from 3 to 30 digits. A number has at most 5,000, and an exponent from -9999 to 9999
+  in a calculation, or from -10^15 to 10^15 in an answer.
 - A check may repeat a calculation that I volunteered, or a question whose numbers every remaining
   candidate holds. The report names any answer that nothing has checked.
 - While the answers are contradictory, no more are accepted until one is dropped.

@@ -5,7 +5,7 @@ import ./arithmetic { Operator }
 import ./digits { Base }
 
 // This is far beyond any candidate's range, and keeps a product's exponent well inside an Int.
-const max_exponent = 9999
+const max_keyed_exponent = 9999
 
 // The number whole * base^exponent, as it was written: 1.5e-9, or 2^-24.
 pub data Numeral { whole: big.Integer, base: Base, exponent: Int }
@@ -27,21 +27,27 @@ pub table Problem | message: Str {
 const decimal_digits = ascii_set("0123456789")
 
 // Reads a number that has no sign.
-pub fn read_numeral(edit scanner: scan.Scanner) -> Numeral {
+pub fn read_numeral(edit scanner: scan.Scanner, max_exponent: Int) -> Numeral {
   integer = scanner.eat_while(decimal_digits)
   if not integer.is_empty() and scanner.eat("^") {
     base = Base.read(integer) else fail Problem.bad_power
-    return Numeral { whole: big.Integer.from_int(1), base, exponent: read_exponent(edit scanner) }
+    exponent = read_exponent(edit scanner, max_exponent)
+    return Numeral { whole: big.Integer.from_int(1), base, exponent }
   }
 
   fraction = if scanner.eat(".") { scanner.eat_while(decimal_digits) } else { "" }
   if integer.is_empty() and fraction.is_empty() { fail Problem.no_number }
   whole = big.Integer.parse_decimal("{integer}{fraction}") else fail Problem.too_long
-  exponent = if scanner.eat("e") or scanner.eat("E") { read_exponent(edit scanner) } else { 0 }
+  exponent = if scanner.eat("e") or scanner.eat("E") {
+    read_exponent(edit scanner, max_exponent)
+  } else {
+    0
+  }
+
   Numeral { whole, base: :decimal, exponent: exponent - fraction.size }
 }
 
-fn read_exponent(edit scanner: scan.Scanner) -> Int {
+fn read_exponent(edit scanner: scan.Scanner, max_exponent: Int) -> Int {
   is_negative = not scanner.eat("+") and scanner.eat("-")
   size = scanner.eat_while(decimal_digits).parse_digits(10) else fail Problem.bad_exponent
   if size > max_exponent { fail Problem.bad_exponent }
@@ -90,7 +96,7 @@ pub fn parse(text: Str) -> Calculation {
     }
 
     _ = scanner.skip_to_token()
-    steps.push(:enter(read_numeral(edit scanner)))
+    steps.push(:enter(read_numeral(edit scanner, max_keyed_exponent)))
     while scanner.eat_token(")") {
       emit(edit pending, edit steps, loosest)
       if pending.pop() is none { fail Problem.unbalanced }

@@ -24,6 +24,9 @@ pub fn Display.show(self, value: Float?, base: Base) -> Reading {
   :number(decimal.round_to(:decimal, @width, @shortening.rounding))
 }
 
+// Results go beyond what can be keyed in, but it would take billions of factors to get this far.
+const max_shown_exponent = 1_000_000_000_000_000
+
 pub type Misread = not_a_number | too_many_digits
 
 // Reads what the user copied from a display. 1.50, 1.5 and 15e-1 are the same reading.
@@ -32,7 +35,10 @@ pub fn parse_reading(text: Str, width: Width) -> Reading {
 
   var scanner = scan.new(text.trim())
   is_negative = not scanner.eat("+") and scanner.eat("-")
-  numeral = calculation.read_numeral(edit scanner) catch _ { fail Misread.not_a_number }
+  numeral = calculation.read_numeral(edit scanner, max_shown_exponent) catch _ {
+    fail Misread.not_a_number
+  }
+
   if not scanner.is_at_end() { fail Misread.not_a_number }
 
   decimal = convert_big(numeral.whole, numeral.exponent, numeral.base, :decimal, width)
