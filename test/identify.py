@@ -6,15 +6,16 @@ import re
 import struct
 import subprocess
 
+import model
+
 PROGRAM = os.environ["PROGRAM"]
-NUMERAL = re.compile(r"(\d+)\^(-?\d+)|[\d.]+(?:e-?\d+)?")
 
 
 def calculator(number, show):
     """Returns a device, which takes a calculation's text and gives its display's."""
     def key(match):
         return f"(number('{match[1]}')**{match[2]})" if match[1] else f"number('{match[0]}')"
-    return lambda text: show(eval(NUMERAL.sub(key, text), {"number": number}))
+    return lambda text: show(eval(model.NUMERAL.sub(key, text), {"number": number}))
 
 
 class Single(float):
