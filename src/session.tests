@@ -5,7 +5,7 @@ import ./display { Reading }
 import ./machine { Machine }
 import ./questions
 import ./samples {
-  double, draw_in_base, draw_machine, has_machine, holds_every_number, hp, near, parsed,
+  described, double, draw_in_base, draw_machine, has_machine, holds_every_number, hp, near, parsed,
 }
 
 fn start(device: Machine) -> Session { Session.new(near(device), device.display.width) }
@@ -187,6 +187,16 @@ test "a device whose range is beyond the family's isn't mistaken for the deepest
     )
   }
 
+  expect session.ending() == :contradicted
+}
+
+test "a device whose range is shorter than any candidate's isn't mistaken for the shortest" {
+  device = described(
+    "--base 4 --digits 5 --guard exact --rounding to-odd --underflow error --min-exponent -3"
+      + " --display 3"
+  )
+  var session = Session.new(family.whole(3), 3)
+  _ = session.answer_all(device)
   expect session.ending() == :contradicted
 }
 

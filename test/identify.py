@@ -76,3 +76,9 @@ for context in [decimal.Context(10, decimal.ROUND_UP, Emin=-99), decimal.Context
     decimal.setcontext(context)
     code, report, _ = converse(calculator(decimal.Decimal, lambda x: str(chopping.plus(x))), 10)
     assert code == 1 and "contradictory" in report and "whatfloat imitate" not in report, report
+
+# So is this one, which adds in a register of double length, as an IBM 7094 does.
+double_length = {"base": 2, "digits": 27, "guard": 27, "rounding": "chop", "underflow": "flush",
+                 "min-exponent": -129, "display": 8, "display-rounding": "half-up"}
+code, report, _ = converse(lambda text: model.answer(double_length, text), 8)
+assert code == 1 and "contradictory" in report and "whatfloat imitate" not in report, report
