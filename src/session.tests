@@ -200,6 +200,17 @@ test "a device whose range is shorter than any candidate's isn't mistaken for th
   expect session.ending() == :contradicted
 }
 
+test "no device passes for a candidate with a longer range" (seed: Int, is_error: Bool) {
+  set_time_limit(120s)
+  var rng = random.new(seed)
+  var device = draw_machine(edit rng)
+  device.arithmetic.underflow = if is_error { :error } else { :flush }
+  device.arithmetic.min_exponent = 2 - device.arithmetic.digits
+  var session = start(device)
+  _ = session.answer_all(device)
+  expect session.ending() == :contradicted
+}
+
 // A user, who remembers what they've typed.
 data User {
   device: Machine,

@@ -1,14 +1,12 @@
 #!/usr/bin/env python3
 """Plays the user at `ask`, with devices that share no code with it, and runs the imitation it gives."""
 import decimal
-import os
 import re
 import struct
 import subprocess
 
 import model
-
-PROGRAM = os.environ["PROGRAM"]
+from user import PROGRAM, converse
 
 
 def calculator(number, show):
@@ -27,23 +25,6 @@ class Single(float):
 for name in ["add", "sub", "mul", "truediv", "pow", "neg"]:
     operation = getattr(float, f"__{name}__")
     setattr(Single, f"__{name}__", lambda *operands, operation=operation: Single(operation(*operands)))
-
-
-def converse(device, width):
-    """Answers each question as it's asked. Returns the exit code, the report and the answers."""
-    program = subprocess.Popen([PROGRAM, "ask", f"--display={width}"], text=True,
-                               stdin=subprocess.PIPE, stdout=subprocess.PIPE)
-    answers, printed = [], ""
-    while not printed.endswith("`done`: "):
-        character = program.stdout.read(1)
-        assert character, printed
-        printed += character
-        if printed.endswith(" = ") and (asked := re.search(r"Question .*:\n  (.*) = $", printed)):
-            answers.append((asked[1], device(asked[1])))
-            print(answers[-1][1], file=program.stdin, flush=True)
-            printed = ""
-    program.communicate("done\n")
-    return program.returncode, printed, answers
 
 
 def identify(device, width, expected):

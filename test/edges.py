@@ -1,0 +1,52 @@
+#!/usr/bin/env python3
+"""A device that's just past an edge of the family must not be described as the candidate there."""
+import random
+
+import model
+from model import DIGITS, ROUNDINGS
+from user import converse
+
+rng = random.Random(1)
+
+
+def draw_machine(base, rounding):
+    # With fewer than four digits, four guard digits round to nearest just as the exact sum does.
+    digits = rng.randint(max(DIGITS[base][0], 4), DIGITS[base][1])
+    return {
+        "base": base,
+        "digits": digits,
+        "guard": rng.choice([0, 1, 2, 3, "exact"]),
+        "rounding": rounding,
+        "underflow": rng.choice(["flush", "gradual", "error"]),
+        "min-exponent": rng.randint(-400, -200),
+        "display": rng.randint(3, 30),
+        "display-rounding": rng.choice(ROUNDINGS[:3]),
+    }
+
+
+def past_edges(m):
+    fewest, most = DIGITS[m["base"]]
+
+    # Rounding to nearest never depends on more guard digits than one past the precision.
+    most_guard = m["digits"] if m["rounding"].startswith("half") else 150
+    shortest = 0 if m["underflow"] == "gradual" else 1 - m["digits"]
+    return [
+        {"guard": 4, "min-exponent": shortest},
+        {"guard": most_guard},
+        {"digits": fewest - 1},
+        {"digits": most + 1},
+        {"min-exponent": -1101},
+        {"min-exponent": 2 - m["digits"], "underflow": rng.choice(["flush", "error"])},
+    ]
+
+
+# Each edge is tried with each base, and with each rounding.
+mistaken = []
+for base, rounding in zip(DIGITS, rng.sample(ROUNDINGS, len(ROUNDINGS))):
+    m = draw_machine(base, rounding)
+    for change in past_edges(m):
+        code, report, _ = converse(lambda text: model.answer(m | change, text), m["display"])
+        if code != 1 or "contradictory" not in report or "whatfloat imitate" in report:
+            mistaken.append(m | change)
+
+assert not mistaken, f"{len(mistaken)} devices were mistaken for candidates: {mistaken}"
