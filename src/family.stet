@@ -48,13 +48,17 @@ pub fn in_base(base: Base, width: Width) -> List<Group> {
   groups
 }
 
+// Every candidate can hold the step between 1 and the next number above it.
+pub fn highest_min_exponent(digits: Int, underflow: Underflow) -> Int {
+  if underflow is :gradual { 0 } else { 1 - digits }
+}
+
 fn add_variants(edit groups: List<Group>, base: Base, digits: Int, width: Width) {
   for guard in Guard.all {
     for rounding in Rounding.all {
       for underflow in Underflow.all {
         for shortening in Shortening.all {
-          // Every candidate can hold the step between 1 and the next number above it.
-          min_exponent = if underflow is :gradual { 0 } else { 1 - digits }
+          min_exponent = highest_min_exponent(digits, underflow)
           top = Machine {
             arithmetic: Arithmetic { base, digits, guard, rounding, underflow, min_exponent },
             display: Display { width, shortening },

@@ -1,10 +1,10 @@
 // Builds the calculations that are worth asking. Every number in one is held exactly by every
 // remaining candidate, so it doesn't matter how the device converts what's keyed in. Most end by
 // subtracting what the result would be without rounding, which brings hidden digits into view.
-import ./arithmetic { max_small_integer }
+import ./arithmetic { Arithmetic, is_precision, lowest_min_exponent, max_small_integer }
 import ./digits { Base }
 import ./display { Width, format_decimal }
-import ./family { Group }
+import ./family { Group, highest_min_exponent }
 import ./machine { Machine }
 
 // Each leaves the rounding error of one division, which is a few units in the last place. The
@@ -23,7 +23,7 @@ const for_any_base: List<Text> = [
 // The most factors that a person should have to multiply, to reach a small number.
 const max_factors = 4
 
-// The deepest digit that a question looks at, below a result's last one.
+// How far below a result's last digit it takes to tell three guard digits from more.
 const guard_depth = 4
 
 // Writes numbers in a base whose powers every candidate holds exactly, down to base^safe_place.
@@ -58,6 +58,9 @@ fn Keypad.number(self, multiple: Int, place: Int) -> Text {
   if multiple == 1 { "{@base}^{place}" } else { "{multiple}*{@base}^{place}" }
 }
 
+// Where small numbers might underflow, a whole sum is moved up by this many places.
+fn Keypad.lift(self, digits: Int) -> Int { max(@safe_place + digits + guard_depth, 0) }
+
 pub fn build(groups: [Group]) -> List<Text> {
   keypad = shared_keypad(groups) else return for_any_base
   for_any_base
@@ -68,10 +71,51 @@ pub fn build(groups: [Group]) -> List<Text> {
 }
 
 // These are asked even if all candidates agree on them, to catch a device that's outside the
-// family. One mixes operations on long numbers, and the other is just below the range.
+// family. The first mixes operations on long numbers, and the second is just below the range.
 pub fn final_checks(groups: [Group]) -> List<Text> {
   keypad = shared_keypad(groups) else return []
   ["(10/7*(11/13) - 2/9)*819 - 808", "{keypad.number(1, keypad.safe_place)}*5/7"]
+    + for_edges(keypad, groups[0].top.arithmetic)
+}
+
+// A candidate at an edge of the family has no rival just beyond it, so nothing else tells it from a
+// device that has fewer digits, a shorter or longer range, or more than three guard digits.
+fn for_edges(keypad: Keypad, unit: Arithmetic) -> List<Text> {
+  var questions = List<Text>()
+  if not is_precision(unit.base, unit.digits - 1) {
+    largest_digit = unit.base.radix - 1
+    questions.push("{largest_digit} + {keypad.number(1, 1 - unit.digits)} - {largest_digit}")
+  }
+
+  if unit.min_exponent == highest_min_exponent(unit.digits, unit.underflow) {
+    questions.push(keypad.number(1, keypad.safe_place))
+  }
+
+  if unit.min_exponent == lowest_min_exponent {
+    questions.push(keypad.number(1, keypad.safe_place - 1))
+  }
+
+  last = keypad.lift(unit.digits) + 1 - unit.digits
+  if unit.guard is :three { questions.push(deep_sum(keypad, unit, last - guard_depth)) }
+  if unit.guard is :exact { questions.push(deep_sum(keypad, unit, keypad.safe_place)) }
+  questions
+}
+
+// A sum that shows whether the adder looks down to this place, or as near to it as can matter.
+fn deep_sum(keypad: Keypad, unit: Arithmetic, place: Int) -> Text {
+  lift = keypad.lift(unit.digits)
+  one = keypad.number(1, lift)
+  match unit.rounding {
+    :half_up | :half_even => {
+      half = keypad.number(unit.base.radix / 2, lift - unit.digits - 1)
+      speck = keypad.number(1, max(place, lift - 2 * unit.digits))
+      "{one} - ({half} + {speck}) - {one}"
+    }
+    :chop | :floor | :ceiling | :to_odd => {
+      speck = keypad.number(1, place)
+      "{one} - {speck} + {speck} - {one}"
+    }
+  }
 }
 
 // Products that may underflow, spread over the places where they first might.
@@ -143,8 +187,7 @@ fn power_of_two(keypad: Keypad, exponent: Int) -> Text {
 
 // Sums whose results depend on digits below the last one.
 fn for_adder(keypad: Keypad, digits: Int) -> List<Text> {
-  // Where small numbers might underflow, the whole sum is moved up by this many places.
-  lift = max(keypad.safe_place + digits + guard_depth, 0)
+  lift = keypad.lift(digits)
   one = keypad.number(1, lift)
   three = keypad.number(3, lift)
   var questions = List<Text>()

@@ -40,13 +40,21 @@ def past_edges(m):
     ]
 
 
+OPTIONS = "base digits guard rounding underflow min-exponent display display-rounding".split()
+devices = [dict(zip(OPTIONS, values)) for values in [
+    (2, 19, "exact", "ceiling", "gradual", -1101, 26, "half-up"),  # Rounding up hides its range.
+    (4, 5, 4, "to-odd", "flush", -4, 22, "chop"),  # A question for the display rules out `exact`.
+]]
+
 # Each edge is tried with each base, and with each rounding.
-mistaken = []
 for base, rounding in zip(DIGITS, rng.sample(ROUNDINGS, len(ROUNDINGS))):
     m = draw_machine(base, rounding)
-    for change in past_edges(m):
-        code, report, _ = converse(lambda text: model.answer(m | change, text), m["display"])
-        if code != 1 or "contradictory" not in report or "whatfloat imitate" in report:
-            mistaken.append(m | change)
+    devices += [m | change for change in past_edges(m)]
+
+mistaken = []
+for m in devices:
+    code, report, _ = converse(lambda text: model.answer(m, text), m["display"])
+    if code != 1 or "contradictory" not in report or "whatfloat imitate" in report:
+        mistaken.append(m)
 
 assert not mistaken, f"{len(mistaken)} devices were mistaken for candidates: {mistaken}"
