@@ -7,6 +7,11 @@
 - **Where do guard digits count?** We take them to be the adder's. Products, quotients and keyed
   numbers are rounded from their exact values. A device with a sloppier multiplier is outside the
   family, and only shows as a contradiction if a question happens to expose it.
+- **Should the family have more roundings?** A device that rounds ties toward zero or toward plus
+  infinity, as two's complement hardware may, usually passes for `half-even` or `half-up`. One that
+  chops keyed numbers but rounds results isn't noticed either. Catching them takes more questions.
+- **Which answers are "contradictory"?** We list them all, and point out each one whose removal would
+  end the contradiction. So if one answer conflicts with two that agree, only it is pointed out.
 - **Overflow isn't among the spec's unknowns,** so no candidate overflows.
 - **Which calculation "best divides"?** We take the one that leaves the fewest candidates on
   average, among some dozens that are built for those that remain. A tie goes to the shortest.
@@ -31,7 +36,8 @@
 - A check may repeat a calculation that I volunteered, or a question whose numbers every remaining
   candidate holds. The report names any answer that nothing has checked.
 - While the answers are contradictory, no more are accepted until one is dropped.
-- An answer keeps its number when another is dropped. A skipped question is never asked again.
+- An answer keeps its number when another is dropped. A skipped question is never asked again,
+  and candidates that only it would divide are listed as ones that the questions couldn't separate.
 - If several candidates are left, the imitation is the first one listed, with its highest
   min-exponent. At the prompt, it says when the others would answer differently.
 - A decimal display that hides no digits never rounds, so its rounding is listed as `any`.

@@ -46,7 +46,8 @@ line or failed input or output, and 3 if you stopped early.
     -9.536743e-7
 
 With no calculations, it does each line of its input. A calculation has `+ - * /`, parentheses,
-numbers such as `1.5e-9`, and powers of the bases below, such as `2^-24`.
+numbers such as `1.5e-9`, and powers of the bases below, such as `2^-24`. On the command line, put
+`--` before a calculation that starts with `-(`.
 
 ## The candidates
 
@@ -64,6 +65,10 @@ Overflow, signed zeros and functions such as square roots aren't modeled. The qu
 how a device converts a number that it can't hold, such as 0.1 in binary, so the imitation assumes
 that it's rounded like any result. If you'll rely on that, supply such an answer of your own.
 
+A device that's outside this table can pass for a candidate that gives the same answers, as one that
+rounds ties downward usually does. One with more than 3 guard digits is told from `exact` only as far
+down as its range lets a question look. So try a few results that matter to you on the imitation.
+
 ## What's proved, and what's tested
 
 The proofs are about calls that return. That no calculation panics, as by overflowing a register, is
@@ -79,7 +84,8 @@ Proved:
 - Rounding keeps a number's first digits, as many as the machine has, and picks the neighbor that
   its rule calls for. Converting a number to or from another base is only tested.
 - An adder with 0 to 3 guard digits cuts off the smaller operand just that far below the larger
-  one's last digit. Products, quotients and `exact` sums round as their true values would.
+  one's last digit. Products, quotients and `exact` sums round as their true values would. Stringing
+  these operations into a whole calculation is only tested.
 - A result that's in range is only rounded. What becomes of one below the range is only tested.
 - Of the scores that it's given, the planner picks the first lowest. Working them out is only tested.
 
@@ -87,8 +93,10 @@ Checked on every run: before an imitation is offered, it does every supplied cal
 has to give the same digits.
 
 Only tested:
-- Whole calculations agree with a model in exact fractions, and with IEEE and Python's decimal floats.
-- The family has each machine in the table above, once.
+- Whole calculations agree with a model in exact fractions, and single operations with IEEE and
+  Python's decimal floats. A result with any exponent is shown, and can be typed back as an answer.
+- The family has each machine in the table above, once. A device that's just past its digits, its
+  range or its guard digits ends in a contradiction.
 - A report's table, count and command read back as just the candidates that are left, and its
   description has the right words for each option.
 - A session with true answers ends with the device among the candidates. If any one answer is
