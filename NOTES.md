@@ -1,23 +1,7 @@
 # Notes
 
 ## Open questions about the spec
-- **What is an answer "digit for digit", when a device hides digits or isn't decimal?** We take it
-  to be the number on the display, in scientific notation. The user says how many significant
-  digits that has, and how the display rounds is one more unknown.
-- **Where do guard digits count?** We take them to be the adder's. Products, quotients and keyed
-  numbers are rounded from their exact values. A device with a sloppier multiplier is outside the
-  family, and only shows as a contradiction if a question happens to expose it.
-- **Should the family have more roundings?** A device that rounds ties toward zero or toward plus
-  infinity, as two's complement hardware may, usually passes for `half-even` or `half-up`. One that
-  chops keyed numbers but rounds results isn't noticed either. Catching them takes more questions.
-- **Which answers are "contradictory"?** We list them all, and point out each one whose removal would
-  end the contradiction. So if one answer conflicts with two that agree, only it is pointed out.
-- **Overflow isn't among the spec's unknowns,** so no candidate overflows.
-- **Which calculation "best divides"?** We take the one that leaves the fewest candidates on
-  average, among some dozens that are built for those that remain. A tie goes to the shortest.
-- **What becomes of the answers that followed one that I drop?** They're kept, even if their
-  questions were built for another base, and so depend on how my device rounds a keyed number. Such
-  a question isn't asked again.
+None.
 
 ## Rules that must always hold
 1. The imitation gives every answer that I supplied, digit for digit.
@@ -29,6 +13,16 @@
 6. Each candidate does the arithmetic that its description says, in integers alone.
 
 ## Other rules
+- An answer is the number on the display, in scientific notation. I say how many significant digits
+  that has, and how the display rounds is one more unknown.
+- Guard digits are the adder's. Products, quotients and keyed numbers are rounded from their exact
+  values, by the same rule as sums.
+- The best division leaves the fewest candidates on average, among some dozens of calculations that
+  are built for those that remain. A tie goes to the shortest.
+- A contradiction lists every answer, and points out each one whose removal would end it, and no
+  more. So if one answer conflicts with two that agree, only it is pointed out.
+- The answers that followed one that I drop are kept, even if their questions were built for another
+  base, and so depend on how my device rounds a keyed number. Such a question isn't asked again.
 - Answers are compared as numbers, so 1.50 is 1.5 and -0 is 0. One with more significant digits than
   the display is refused, and the question is asked again.
 - A display has from 3 to 30 digits. A number has at most 5,000, and an exponent from -9999 to 9999
