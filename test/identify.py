@@ -33,7 +33,8 @@ def identify(device, width, expected):
     command = re.search(r"whatfloat (imitate .*)", report)[1]
     assert command == f"imitate {expected}", report
 
-    unseen = ["0.1 + 0.2", "1/3 - 0.3333", "(1.7/9.1 - 0.18)*123.456", "1e-20*1e-22/7"]
+    unseen = ["0.1 + 0.2", "1/3 - 0.3333", "(1.7/9.1 - 0.18)*123.456", "1e-20*1e-22/7",
+              "-1 - 5e-10", "1 + 1.5e-9"]
     answers += [(text, device(text)) for text in unseen]
     shown = subprocess.run([PROGRAM, *command.split()], input="\n".join(text for text, _ in answers),
                            text=True, capture_output=True, check=True).stdout.split()
@@ -51,6 +52,13 @@ decimal.setcontext(decimal.Context(13, decimal.ROUND_HALF_EVEN, Emin=-499))
 chopping = decimal.Context(10, decimal.ROUND_DOWN)
 identify(calculator(decimal.Decimal, lambda x: str(chopping.plus(x))), 10,
          f"--base 10 --digits 13 {IEEE} --min-exponent -499 --display 10 --display-rounding chop")
+
+# These differ from better-known machines only in their ties.
+for rounding in ["half-ceiling", "half-down"]:
+    ten_digits = {"base": 10, "digits": 10, "guard": "exact", "rounding": rounding,
+                  "underflow": "flush", "min-exponent": -99, "display": 10}
+    identify(lambda text: model.answer(ten_digits | {"display-rounding": "half-up"}, text), 10,
+             " ".join(f"--{name} {value}" for name, value in ten_digits.items()))
 
 # These are outside the family: one rounds away from zero, and one has too many digits.
 for context in [decimal.Context(10, decimal.ROUND_UP, Emin=-99), decimal.Context(24, Emin=-99)]:

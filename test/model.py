@@ -30,6 +30,8 @@ def round_at(x, base, place, rounding):
         "floor": low,
         "ceiling": high,
         "to-odd": low if low % 2 else high,
+        "half-down": min(low, high, key=lambda n: (abs(n - units), abs(n))),
+        "half-ceiling": min(low, high, key=lambda n: (abs(n - units), -n)),
     }[rounding]
 
 
