@@ -32,6 +32,9 @@ def round_at(x, base, place, rounding):
         "to-odd": low if low % 2 else high,
         "half-down": min(low, high, key=lambda n: (abs(n - units), abs(n))),
         "half-ceiling": min(low, high, key=lambda n: (abs(n - units), -n)),
+        # These two are outside the family.
+        "half-floor": min(low, high, key=lambda n: (abs(n - units), n)),
+        "half-odd": min(low, high, key=lambda n: (abs(n - units), n % 2 == 0)),
     }[rounding]
 
 
