@@ -12,7 +12,7 @@ Build it with `stet release -o out/whatfloat`, and put out/ on your PATH.
 `--display` is how many significant digits the device shows in scientific mode. Do each calculation
 on the device, and type what it shows.
 
-    Question 1, to divide 36,095,130 candidates:
+    Question 1, to divide 48,126,840 candidates:
       (-10/7 + 1)*7 + 3 = -3e-9
 
     Question 2, to divide 65,700 candidates:
@@ -56,7 +56,7 @@ numbers such as `1.5e-9`, and powers of the bases below, such as `2^-24`. On the
 | `--base` | 2, 4, 8, 10, 16 or 100 |
 | `--digits` | from 10 to 60 bits, 3 to 18 decimal digits, or their worth in the other bases |
 | `--guard` | 0 to 3 digits that the adder keeps below the larger operand's last, or `exact` |
-| `--rounding` | `chop`, `half-up`, `half-even`, `floor`, `ceiling` or `to-odd` |
+| `--rounding` | `chop`, `half-up`, `half-even`, `floor`, `ceiling`, `to-odd`, `half-down` or `half-ceiling` |
 | `--underflow` | a result below base^min-exponent becomes 0 (`flush`), loses digits (`gradual`) or is an `error` |
 | `--min-exponent` | from -1100 to 0. Unless underflow is gradual, a candidate's is at most 1 - digits |
 | `--display-rounding` | `chop`, `half-up` or `half-even` |

@@ -49,13 +49,15 @@ pub fn Base.digit_count(self, number: i128) -> Int {
   count
 }
 
-pub table Rounding | word: Str   | meaning: Str {
-  chop             | "chop"      | "toward zero"
-  half_up          | "half-up"   | "to nearest, with ties away from zero"
-  half_even        | "half-even" | "to nearest, with ties to an even digit"
-  floor            | "floor"     | "toward minus infinity"
-  ceiling          | "ceiling"   | "toward plus infinity"
-  to_odd           | "to-odd"    | "to the neighbor whose last digit is odd"
+pub table Rounding | word: Str      | meaning: Str {
+  chop             | "chop"         | "toward zero"
+  half_up          | "half-up"      | "to nearest, with ties away from zero"
+  half_even        | "half-even"    | "to nearest, with ties to an even digit"
+  floor            | "floor"        | "toward minus infinity"
+  ceiling          | "ceiling"      | "toward plus infinity"
+  to_odd           | "to-odd"       | "to the neighbor whose last digit is odd"
+  half_down        | "half-down"    | "to nearest, with ties toward zero"
+  half_ceiling     | "half-ceiling" | "to nearest, with ties toward plus infinity"
 }
 
 // The number digits * base^exponent, with a sign. If it has a tail, its true magnitude is larger
@@ -94,6 +96,8 @@ pub spec fn is_rounding(
     :floor => if is_negative { error >= 0 } else { error <= 0 }
     :ceiling => if is_negative { error <= 0 } else { error >= 0 }
     :to_odd => error == 0 or units % 2 == 1
+    :half_down => -unit <= 2 * error < unit
+    :half_ceiling => if is_negative { -unit <= 2 * error < unit } else { -unit < 2 * error <= unit }
   }
 }
 
@@ -137,6 +141,9 @@ fn count_units(number: Unrounded, unit: i128, rounding: Rounding) -> i128 {
     :floor => number.is_negative
     :ceiling => not number.is_negative
     :to_odd => kept % 2 == 0
+    :half_down => dropped > half or (dropped == half and number.has_tail)
+    :half_ceiling =>
+      dropped > half or (dropped == half and (number.has_tail or not number.is_negative))
   }
 
   if goes_up { kept + 1 } else { kept }

@@ -18,14 +18,15 @@ fn two_digits(number: Int, has_tail: Bool) -> List<i128> {
 }
 
 test two_digits {
-  120, false  => [120, 120, 120, 120, 120, 120]
-  120, true   => [120, 120, 120, 120, 130, 130]
-  124, true   => [120, 120, 120, 120, 130, 130]
-  125, false  => [120, 130, 120, 120, 130, 130]
-  125, true   => [120, 130, 130, 120, 130, 130]
-  135, false  => [130, 140, 140, 130, 140, 130]
-  -125, false => [-120, -130, -120, -130, -120, -130]
-  995, false  => [990, 1000, 1000, 990, 1000, 990]
+  120, false  => [120, 120, 120, 120, 120, 120, 120, 120]
+  120, true   => [120, 120, 120, 120, 130, 130, 120, 120]
+  124, true   => [120, 120, 120, 120, 130, 130, 120, 120]
+  125, false  => [120, 130, 120, 120, 130, 130, 120, 130]
+  125, true   => [120, 130, 130, 120, 130, 130, 130, 130]
+  135, false  => [130, 140, 140, 130, 140, 130, 130, 140]
+  -125, false => [-120, -130, -120, -130, -120, -130, -120, -120]
+  -125, true  => [-120, -130, -130, -130, -120, -130, -130, -130]
+  995, false  => [990, 1000, 1000, 990, 1000, 990, 990, 1000]
 }
 
 test "a short number is padded, and a carry moves the point" {
@@ -36,5 +37,5 @@ test "a short number is padded, and a carry moves the point" {
 
 test "a number far below the unit rounds to none or one" {
   tiny = Unrounded { is_negative: false, digits: 9, exponent: -500 }
-  expect Rounding.all.map(way => tiny.round_at(:decimal, 0, way).digits) == [0, 0, 0, 0, 1, 1]
+  expect Rounding.all.map(way => tiny.round_at(:decimal, 0, way).digits) == [0, 0, 0, 0, 1, 1, 0, 0]
 }

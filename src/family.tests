@@ -34,11 +34,11 @@ test "the family has each machine that README.md promises, once" (device: Machin
 
 test "the family's size" {
   // Six bases have 131 precisions, and a display of ten shows every digit of 12 of them.
-  expect whole(10).size == (131 * 3 - 12 * 2) * 5 * 6 * 3
+  expect whole(10).size == (131 * 3 - 12 * 2) * 5 * 8 * 3
 
   // The 16 decimal precisions have 1,101 ranges each. Without gradual underflow, p digits lose
   // p - 1.
-  expect count(in_base(:decimal, 18)) == 5 * 6 * (16 * 3 * 1101 - 2 * 152)
+  expect count(in_base(:decimal, 18)) == 5 * 8 * (16 * 3 * 1101 - 2 * 152)
 }
 
 table Probe | text: Str {

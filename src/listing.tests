@@ -21,6 +21,11 @@ test "every candidate is listed once, and no other" (seed: Int, percent: u8) {
   expect are_same_groups(read_table(format(chosen), width), chosen)
 }
 
+test "the roundings are listed in the order that README.md gives them" {
+  expect format(near(hp))
+    .contains(" chop,half-up,half-even,floor,ceiling,to-odd,half-down,half-ceiling ")
+}
+
 test "candidates that are alike share a row" {
   other = Group { top: double, lowest: -1030 }
   groups = near(hp).filter(group => {

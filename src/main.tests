@@ -14,6 +14,82 @@ test "imitates the calculations that it's given, or else its input" with scenari
   })
 }
 
+// Expects each calculation's answer from the machine that has these options.
+fn expect_answers(options: Str, cases: [(Str, Str)]) {
+  input = cases.map(case => "{case.0}\n").join("")
+  stdout = cases.map(case => "{case.1}\n").join("")
+  with_tool(() => {
+    expect run_command("imitate {options}", input: input) == CommandResult { stdout }
+  })
+}
+
+const three_digits = "--base 10 --digits 3 --guard exact --min-exponent -9 --display 3"
+
+test "half-down takes a tie toward zero" with scenarios {
+  expect_answers("{three_digits} --rounding half-down --underflow flush", [
+    ("1 + 0.005", "1"),
+    ("1.01 + 0.005", "1.01"),
+    ("-1.01 - 0.005", "-1.01"),
+    ("1 + 0.00501", "1.01"),
+    ("1.5*1.01", "1.51"),
+    ("2.03/2", "1.01"),
+    ("1.015", "1.01"),
+    ("9.99 + 0.005", "9.99"),
+  ])
+}
+
+test "half-ceiling takes a tie upward, and a keyed one before its minus sign" with scenarios {
+  expect_answers("{three_digits} --rounding half-ceiling --underflow flush", [
+    ("1 + 0.005", "1.01"),
+    ("-1 - 0.005", "-1"),
+    ("-1.01 - 0.005", "-1.01"),
+    ("-1 - 0.00501", "-1.01"),
+    ("1.5*1.01", "1.52"),
+    ("-1.5*1.01", "-1.51"),
+    ("2.03/-2", "-1.01"),
+    ("1.015", "1.02"),
+    ("-1.015", "-1.02"),
+  ])
+}
+
+test "half-ceiling sees a tie in what a guard digit leaves" with scenarios {
+  binary = "--base 2 --digits 24 --guard 1 --min-exponent -128 --display 7"
+  expect_answers("{binary} --rounding half-ceiling --underflow flush", [
+    ("1 + 2^-24 - 1", "1.192093e-7"),
+    ("1 + 3*2^-24 - 1", "2.384186e-7"),
+    ("-1 - 2^-24 + 1", "0"),
+    ("-1 - 3*2^-24 + 1", "-1.192093e-7"),
+    ("-1 - (2^-24 + 2^-30) + 1", "0"),
+  ])
+}
+
+test "half-ceiling takes a tie upward in gradual underflow" with scenarios {
+  expect_answers("{three_digits} --rounding half-ceiling --underflow gradual", [
+    ("1e-11/2", "1e-11"),
+    ("-1e-11/2", "0"),
+    ("3e-11/2", "2e-11"),
+    ("-3e-11/2", "-1e-11"),
+    ("-1e-11*0.501", "-1e-11"),
+  ])
+}
+
+test "half-down leaves a tie below the range" with scenarios {
+  expect_answers("{three_digits} --rounding half-down --underflow error", [
+    ("9.995e-10", "error"),
+    ("9.9951e-10", "1e-9"),
+  ])
+}
+
+test "a display has neither half-down nor half-ceiling" with scenarios {
+  rounding = each("half-down", "half-ceiling")
+  options = "{three_digits} --rounding {rounding} --underflow flush --display-rounding {rounding}"
+  with_tool(() => {
+    refusal = run_command("imitate {options}", input: "1\n")
+    expect refusal.exit_code == 2 and refusal.stdout == ""
+    expect refusal.stderr.contains("display-rounding")
+  })
+}
+
 test "stops at a calculation that it can't read" with scenarios {
   with_tool(() => {
     expect run_command("imitate {hp}", input: "1\n2 +\n3\n") == CommandResult {

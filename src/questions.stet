@@ -106,10 +106,16 @@ fn deep_sum(keypad: Keypad, unit: Arithmetic, place: Int) -> Text {
   lift = keypad.lift(unit.digits)
   one = keypad.number(1, lift)
   match unit.rounding {
-    :half_up | :half_even => {
+    :half_up | :half_even | :half_ceiling => {
       half = keypad.number(unit.base.radix / 2, lift - unit.digits - 1)
       speck = keypad.number(1, max(place, lift - 2 * unit.digits))
       "{one} - ({half} + {speck}) - {one}"
+    }
+    // Without its speck, the difference above is a tie, which this rule would take down as well.
+    :half_down => {
+      half = keypad.number(unit.base.radix / 2, lift - unit.digits)
+      speck = keypad.number(1, max(place, lift + 1 - 2 * unit.digits))
+      "{one} + ({half} + {speck}) - {one}"
     }
     :chop | :floor | :ceiling | :to_odd => {
       speck = keypad.number(1, place)

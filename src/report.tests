@@ -81,6 +81,8 @@ test says {
   "rounding", "floor", "Rounding"          => "toward minus infinity"
   "rounding", "ceiling", "Rounding"        => "toward plus infinity"
   "rounding", "to-odd", "Rounding"         => "to the neighbor whose last digit is odd"
+  "rounding", "half-down", "Rounding"      => "to nearest, with ties toward zero"
+  "rounding", "half-ceiling", "Rounding"   => "to nearest, with ties toward plus infinity"
   "underflow", "flush", "Underflow"        => "a result below 10^-99 becomes 0"
   "underflow", "gradual", "Underflow"      => "a result below 10^-99 loses digits one by one"
   "underflow", "error", "Underflow"        => "a result below 10^-99 is an error"

@@ -88,12 +88,14 @@ def key_decimal(text):
     return magnitude.copy_negate() if text.startswith("-") else magnitude
 
 
-for _ in range(600):
+for _ in range(800):
     m = draw_machine()
     lines = [*draw_cases(m), *(draw_nested(m, 3) for _ in range(10))]
     compare(m, lines, lambda line: model.answer(m, line))
 
-for name, mode in zip(ROUNDINGS, ["DOWN", "HALF_UP", "HALF_EVEN", "FLOOR", "CEILING"]):
+MODES = {"chop": "DOWN", "half-up": "HALF_UP", "half-even": "HALF_EVEN", "floor": "FLOOR",
+         "ceiling": "CEILING", "half-down": "HALF_DOWN"}
+for name, mode in MODES.items():
     for _ in range(10):
         m = draw_machine(base=10, guard="exact", rounding=name, underflow="gradual", display=30)
         decimal.setcontext(decimal.Context(m["digits"], f"ROUND_{mode}", m["min-exponent"]))

@@ -1,5 +1,6 @@
 #!/usr/bin/env python3
 """A device that's just past an edge of the family must not be described as the candidate there."""
+import itertools
 import random
 
 import model
@@ -10,8 +11,9 @@ rng = random.Random(1)
 
 
 def draw_machine(base, rounding):
-    # With fewer than four digits, four guard digits round to nearest just as the exact sum does.
-    digits = rng.randint(max(DIGITS[base][0], 4), DIGITS[base][1])
+    # With fewer digits than this, four guard digits round to nearest just as the exact sum does.
+    fewest = 5 if rounding == "half-down" else 4
+    digits = rng.randint(max(DIGITS[base][0], fewest), DIGITS[base][1])
     return {
         "base": base,
         "digits": digits,
@@ -27,8 +29,11 @@ def draw_machine(base, rounding):
 def past_edges(m):
     fewest, most = DIGITS[m["base"]]
 
-    # Rounding to nearest never depends on more guard digits than one past the precision.
+    # Rounding to nearest never depends on more guard digits than one past the precision. That last
+    # one only tells a difference from the tie just above it, and half-down takes both down.
     most_guard = m["digits"] if m["rounding"].startswith("half") else 150
+    if m["rounding"] == "half-down":
+        most_guard -= 1
     shortest = 0 if m["underflow"] == "gradual" else 1 - m["digits"]
     return [
         {"guard": 4, "min-exponent": shortest},
@@ -47,7 +52,7 @@ devices = [dict(zip(OPTIONS, values)) for values in [
 ]]
 
 # Each edge is tried with each base, and with each rounding.
-for base, rounding in zip(DIGITS, rng.sample(ROUNDINGS, len(ROUNDINGS))):
+for base, rounding in zip(itertools.cycle(DIGITS), rng.sample(ROUNDINGS, len(ROUNDINGS))):
     m = draw_machine(base, rounding)
     devices += [m | change for change in past_edges(m)]
 

@@ -6,7 +6,7 @@ import re
 from fractions import Fraction
 
 DIGITS = {2: (10, 60), 4: (5, 30), 8: (4, 20), 10: (3, 18), 16: (3, 15), 100: (2, 9)}
-ROUNDINGS = ["chop", "half-up", "half-even", "floor", "ceiling", "to-odd"]
+ROUNDINGS = ["chop", "half-up", "half-even", "floor", "ceiling", "to-odd", "half-down", "half-ceiling"]
 NUMERAL = re.compile(r"(\d+)\^(-?\d+)|[\d.]+(?:e-?\d+)?")
 OPERATORS = {ast.Add: operator.add, ast.Sub: operator.sub, ast.Mult: operator.mul,
              ast.Div: operator.truediv}
