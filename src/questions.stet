@@ -212,14 +212,24 @@ fn for_adder(keypad: Keypad, digits: Int) -> List<Text> {
     questions.push("{one} - {terms.join(" - ")} - {one}")
   }
 
-  // A carry pushes a digit out, which has to be rounded even with no guard digits.
-  radix = keypad.base.radix
-  (almost, carried) = (keypad.number(radix - 1, lift), keypad.number(radix, lift))
-  for multiple in [1, radix / 2, 3 * radix / 2] {
-    questions.push("{one} + {keypad.number(multiple, lift + 1 - digits)} + {almost} - {carried}")
-  }
+  // The last three are ties. It takes both parities and both signs to tell their rules apart.
+  half = keypad.base.radix / 2
+  questions + [1, half, 3 * half, -half].map(multiple => carrying_sum(keypad, digits, multiple))
+}
 
-  questions
+// A carry pushes a digit out, which has to be rounded even with no guard digits. The sum is past a
+// power of the base by `multiple` in that digit's place, and has the multiple's sign.
+fn carrying_sum(keypad: Keypad, digits: Int, multiple: Int) -> Text {
+  lift = keypad.lift(digits)
+  radix = keypad.base.radix
+  one = keypad.number(1, lift)
+  small = keypad.number(multiple.abs(), lift + 1 - digits)
+  (almost, carried) = (keypad.number(radix - 1, lift), keypad.number(radix, lift))
+  if multiple < 0 {
+    "-{one} - {small} - {almost} + {carried}"
+  } else {
+    "{one} + {small} + {almost} - {carried}"
+  }
 }
 
 // Lists of terms to apply to a number whose last digit is at `last`. A term only has its full

@@ -1,4 +1,5 @@
 import ./display { Reading }
+import ./digits { Rounding }
 import ./samples { parsed }
 
 // Otherwise there would be no keypad for them, and the questions would run out at once.
@@ -18,4 +19,34 @@ test "the questions for any base tell every binary candidate from every decimal 
   }
 
   expect classes.size == 0
+}
+
+// Every arithmetic in the base that has this rounding, with its shortest range.
+fn shortest_ranges(base: Base, rounding: Rounding) -> List<Machine> {
+  family.in_base(base, 3).map(group => group.top).filter(device => {
+    device.arithmetic.rounding == rounding and device.display.shortening is :half_up
+  })
+}
+
+fn Machine.with_rounding(self, rounding: Rounding) -> Machine {
+  Machine { ..self, arithmetic: Arithmetic { ..@arithmetic, rounding } }
+}
+
+fn alone(device: Machine) -> Group {
+  Group { top: device, lowest: device.arithmetic.min_exponent }
+}
+
+test "the questions tell every two roundings apart, at every precision and with any guard" {
+  set_time_limit(120s)
+  for device in shortest_ranges(each(Base.all), :chop) {
+    var alike: List<List<Machine>> = [Rounding.all.map(rounding => device.with_rounding(rounding))]
+    for text in build(alike[0].map(alone)) {
+      question = parsed(text)
+      alike = alike
+        .flat_map(class => class.group_by(other => other.answer(question)).values())
+        .filter(class => class.size > 1)
+    }
+
+    expect alike == []
+  }
 }
