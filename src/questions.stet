@@ -74,8 +74,26 @@ pub fn build(groups: [Group]) -> List<Text> {
 // family. The first mixes operations on long numbers, and the second is just below the range.
 pub fn final_checks(groups: [Group]) -> List<Text> {
   keypad = shared_keypad(groups) else return []
-  ["(10/7*(11/13) - 2/9)*819 - 808", "{keypad.number(1, keypad.safe_place)}*5/7"]
-    + for_edges(keypad, groups[0].top.arithmetic)
+  unit = groups[0].top.arithmetic
+  [
+    "(10/7*(11/13) - 2/9)*819 - 808",
+    "{keypad.number(1, keypad.safe_place)}*5/7",
+    for_outside_ties(keypad, unit),
+  ] + for_edges(keypad, unit)
+}
+
+// No candidate rounds to nearest with ties toward minus infinity or to an odd digit. Those rules
+// agree on a tie whose lower neighbor is odd, so this asks about one that the candidate takes up.
+fn for_outside_ties(keypad: Keypad, unit: Arithmetic) -> Text {
+  half = unit.base.radix / 2
+  step = keypad.number(1, 1 - unit.digits)
+  match unit.rounding {
+    :half_up | :half_even | :half_ceiling | :ceiling => carrying_sum(keypad, unit.digits, 3 * half)
+    :half_down | :chop => carrying_sum(keypad, unit.digits, -half)
+    // These two take no such tie up, but they round a square away from its nearest neighbor.
+    :to_odd => "(1 + {step})*(1 + {step}) - 1"
+    :floor => "(-1 - {step})*(1 + {step}) + 1"
+  }
 }
 
 // A candidate at an edge of the family has no rival just beyond it, so nothing else tells it from a

@@ -1,6 +1,7 @@
+import ./calculation { Calculation }
 import ./display { Reading }
 import ./digits { Rounding }
-import ./samples { parsed }
+import ./samples { holds_every_number, parsed }
 
 // Otherwise there would be no keypad for them, and the questions would run out at once.
 test "the questions for any base tell every binary candidate from every decimal one" {
@@ -48,5 +49,26 @@ test "the questions tell every two roundings apart, at every precision and with 
     }
 
     expect alike == []
+  }
+}
+
+// What a device would show whose ties go toward minus infinity, or to an odd digit, for a question
+// in which just one step is rounded. On a tie, those are the rules of floor and of to-odd.
+fn outside_answers(device: Machine, question: Calculation) -> List<Reading> {
+  ways: List<Rounding> = [:half_up, :half_down, :floor, :to_odd]
+  answers = ways.map(rounding => device.with_rounding(rounding).answer(question))
+  is_tie = answers[0] != answers[1]
+  copy if is_tie { answers[2..] } else { answers[..1] }
+}
+
+test "every candidate has a check that the two rules for ties outside the family fail" {
+  set_time_limit(120s)
+  base = each(Base.all)
+  for device in Rounding.all.flat_map(rounding => shortest_ranges(base, rounding)) {
+    keypad = shared_keypad([alone(device)]) else panic("there's one base")
+    check = parsed(for_outside_ties(keypad, device.arithmetic))
+    expect final_checks([alone(device)]).has(check.text)
+      and holds_every_number(alone(device), check)
+    expect not outside_answers(device, check).has(device.answer(check))
   }
 }

@@ -46,5 +46,9 @@ devices = [draw_machine(base, rounding, guard)
            for rounding in INSIDE + OUTSIDE
            for guard in [0, rng.choice([1, 2, 3, "exact"])]]
 
+# This one gives to-odd's answer to every question that divides the candidates.
+devices.append({"base": 2, "digits": 31, "guard": 2, "rounding": "half-odd", "underflow": "error",
+                "min-exponent": -1100, "display": 3, "display-rounding": "half-up"})
+
 mistaken = [m for m in devices if not is_described_truly(m)]
 assert not mistaken, f"{len(mistaken)} of {len(devices)} devices were described wrongly: {mistaken}"
