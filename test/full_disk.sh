@@ -1,0 +1,16 @@
+#!/bin/sh
+# With its output sent to a full disk, a command says what failed, and exits with 2.
+set -e
+
+expect_failure() {
+  code=0
+  timeout 60 "$PROGRAM" "$@" > /dev/full 2> errors || code=$?
+  test "$code" = 2 || { echo "$* exited with $code"; exit 1; }
+  echo 'whatfloat: "standard output": the disk is full' | diff - errors
+}
+
+hp='--base 10 --digits 10 --guard exact --rounding half-up --underflow flush'
+hp="$hp --min-exponent -99 --display 10"
+
+expect_failure imitate $hp 2/3
+echo 2/3 | expect_failure imitate $hp
