@@ -14,3 +14,17 @@ hp="$hp --min-exponent -99 --display 10"
 
 expect_failure imitate $hp 2/3
 echo 2/3 | expect_failure imitate $hp
+expect_failure simulate $hp
+expect_failure ask --display 10 < /dev/null
+
+for command in '' ask simulate imitate; do
+  expect_failure $command --help
+done
+
+# It has to stop when output is first lost, and not only when its input ends.
+yes 2/3 | expect_failure imitate $hp
+
+# A reader that has seen enough is no failure, so there's no message.
+yes 2/3 | { "$PROGRAM" imitate $hp 2> errors || echo $? > code; } | head -n 1 > out
+printf '0.6666666667\n141\n' > expected
+cat out errors code | diff expected -
