@@ -39,3 +39,5 @@ None.
 - Dividing by zero is an error, and an error anywhere in a calculation is its answer.
 - `flush` and `error` judge a result after it's rounded.
 - `imitate` stops with exit code 2 at the first calculation that it can't read.
+- Output that's lost, as on a full disk, ends any command with a message and exit code 2. But a
+  closed pipe ends `imitate` and `--help` quietly, with 141.

@@ -63,36 +63,40 @@ fn simulate_device(device: Machine) -> Ending {
 
 type BadCalculation { text: Text, problem: calculation.Problem }
 
-fn print_answer(device: Machine, text: Str) {
+fn print_answer(device: Machine, text: Str, print: fn([u8]) fails io.Error) {
   parsed = calculation.parse(text) catch problem { fail BadCalculation { text, problem } }
-  Console.print(device.answer(parsed).text())
+  print("{device.answer(parsed)}\n")
 }
 
-fn imitate(device: Machine, calculations: [Text]) {
-  for text in calculations { print_answer(device, text) }
+fn imitate(device: Machine, calculations: [Text], print: fn([u8]) fails io.Error) {
+  for text in calculations { print_answer(device, text, print) }
   if not calculations.is_empty() { return }
 
   io.stdin().each_line(f: line => {
     text = line.utf8_lossy()
-    if not text.is_blank() { print_answer(device, text) }
+    if not text.is_blank() { print_answer(device, text, print) }
   })
 }
 
-fn run(command: Command) -> u8 {
+fn run(print: fn([u8]) fails io.Error) -> u8 {
+  // If `read` printed the help itself, it would end the program before main checks the output.
+  command = cli.read<Command>("whatfloat", prints_help: false) catch e { return cli.report(e) }
   match command {
     :ask(chosen) => exit_code(ask(chosen.display))
     :simulate(described) => exit_code(simulate_device(described.machine()))
     :imitate(calculations, described) => {
-      imitate(described.machine(), calculations)
+      imitate(described.machine(), calculations, print)
       0
     }
   }
 }
 
 fn main() -> u8 {
-  command = cli.read<Command>("whatfloat") catch e { return cli.report(e) }
-  run(command) catch e {
-    match e {
+  var code: u8 = 0
+
+  // This fails if any output was lost, however it was printed.
+  io.with_stdout(print => { code = run(print) }) catch e {
+    return match e {
       BadCalculation(bad) => {
         message = system.unquoted_line(bad.problem.message)
         io.report(exit_bad_input, "whatfloat: {bad.text}: {message}")
@@ -100,4 +104,6 @@ fn main() -> u8 {
       io.Error(reason) => io.report(exit_bad_input, "whatfloat: {reason}")
     }
   }
+
+  code
 }
