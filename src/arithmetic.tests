@@ -39,6 +39,41 @@ test "the three kinds of underflow, and a division by zero" {
   expect three_digits.result(third, :divide, zero) is none
 }
 
+// Where a number is between its two neighbors.
+type Between = under_half | half | over_half
+
+// Whether a number whose last digit is odd is rounded away from zero.
+table grows(rounding: Rounding, is_negative: Bool, between: Between) -> Bool {
+  :chop or :to_odd       | _ | _           => false
+  :floor                 | _ | _           => is_negative
+  :ceiling               | _ | _           => not is_negative
+  _                      | _ | :under_half => false
+  _                      | _ | :over_half  => true
+  :half_up or :half_even | _ | :half       => true
+  :half_down             | _ | :half       => false
+  :half_ceiling          | _ | :half       => not is_negative
+}
+
+test "a number just below the range underflows unless it's rounded up into it" {
+  (base, rounding, is_negative) = (each(Base.all), each(Rounding.all), each(false, true))
+  unit = Arithmetic { ..three_digits, base, digits: base.digit_count(999), rounding }
+  smallest = Float { significand: base.power(unit.digits - 1), exponent: -8 - unit.digits }
+  for between in Between.all {
+    // The machine's digits are all the highest, and two more follow them.
+    shortfall = base.power(2) / 2 + 1 - Int(between)
+    digits = base.power(unit.digits + 2) - shortfall
+    number = Unrounded { is_negative, digits, exponent: -11 - unit.digits }
+    flushed = Arithmetic { ..unit, underflow: :flush }.store(number).value
+    refused = Arithmetic { ..unit, underflow: :error }.store(number).value
+    if grows(rounding, is_negative, between) {
+      expect flushed == refused
+        and flushed == if is_negative { smallest.negated() } else { smallest }
+    } else {
+      expect flushed == zero and refused is none
+    }
+  }
+}
+
 // Favors the runs of high and low digits that make carries and ties.
 fn draw_float(edit rng: random.Rng, arithmetic: Arithmetic, leading: Int) -> Float {
   radix = arithmetic.base.radix

@@ -80,6 +80,14 @@ test "half-down leaves a tie below the range" with scenarios {
   ])
 }
 
+test "a product that rounds up into the range doesn't underflow" with scenarios {
+  (underflow, below) = each(("flush", "0"), ("error", "error"))
+  expect_answers("{three_digits} --rounding half-up --underflow {underflow}", [
+    ("2.15e-5*4.65e-5", "1e-9"),
+    ("2.14e-5*4.67e-5", below),
+  ])
+}
+
 test "a display has neither half-down nor half-ceiling" with scenarios {
   rounding = each("half-down", "half-ceiling")
   options = "{three_digits} --rounding {rounding} --underflow flush --display-rounding {rounding}"
