@@ -220,6 +220,13 @@ fn Arithmetic.quotient(self, left: Float, right: Float) -> Unrounded {
 // as `same_down_to`. That lets one calculation speak for hundreds of candidates.
 pub data Outcome { value: Float?, same_down_to: MinExponent = lowest_min_exponent }
 
+// Whether the number is zero, or at least base^min_exponent in magnitude.
+spec fn is_in_range(number: Float, unit: Arithmetic) -> Bool {
+  number == zero
+    or number.exponent >= unit.min_exponent
+    or number.significand.abs() >= unit.base.radix.power(unit.min_exponent - number.exponent)
+}
+
 pub fn Arithmetic.store(self, number: Unrounded) -> Outcome {
   claim result.same_down_to <= @min_exponent
   claim if result.value is some(value) {
@@ -233,9 +240,22 @@ pub fn Arithmetic.store(self, number: Unrounded) -> Outcome {
     result.value == number.round_to(@base, @digits, @rounding)
   }
 
+  // `flush` and `error` judge a number after it's rounded, which may have brought it into range.
+  spec once_rounded = number.round_to(@base, @digits, @rounding)
+  claim match @underflow {
+    :flush => result.value == if is_in_range(once_rounded, self) { once_rounded } else { zero }
+    :error => if is_in_range(once_rounded, self) {
+      result.value == once_rounded
+    } else {
+      result.value is none
+    }
+    :gradual => true
+  }
+
   if @underflow is :gradual { return @store_gradually(number) }
 
   rounded = number.round_to(@base, @digits, @rounding)
+  proof range_goes_by_first_digit(self, rounded)
   leading = rounded.exponent + @digits - 1
   if rounded == zero or leading >= @min_exponent { return Outcome { value: rounded } }
 

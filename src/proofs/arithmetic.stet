@@ -125,3 +125,18 @@ proof fn compares_alike(number: Unrounded, numerator: Int, denominator: Int, who
   claim (halves(number) < 2 * whole) == (numerator.abs() < whole * denominator)
   claim (halves(number) > 2 * whole) == (numerator.abs() > whole * denominator)
 }
+
+// A number is in range just if its first digit is.
+proof fn range_goes_by_first_digit(unit: Arithmetic, number: Float) {
+  spec places_below = unit.min_exponent - number.exponent
+
+  require is_normal(number, unit.base, unit.digits)
+
+  claim is_in_range(number, unit) == (number == zero or places_below < unit.digits)
+
+  if places_below >= unit.digits {
+    power_grows_with_exponent(unit.base.radix, unit.digits, places_below)
+  } else if places_below > 0 {
+    power_grows_with_exponent(unit.base.radix, places_below, unit.digits - 1)
+  }
+}
