@@ -11,12 +11,16 @@ None.
 5. Each question divides the remaining candidates as well as any that was built, or is marked as a
    check. Unless it repeats one of mine, it doesn't depend on how my device rounds a keyed number.
 6. Each candidate does the arithmetic that its description says, in integers alone.
+7. A device that rounds to nearest is never described with another rule for ties, if I answer truly
+   and skip nothing. That goes for all six: away from zero, toward zero, to an even or an odd digit,
+   and toward plus or minus infinity.
 
 ## Other rules
 - An answer is the number on the display, in scientific notation. I say how many significant digits
   that has, and how the display rounds is one more unknown.
 - Guard digits are the adder's. Products, quotients and keyed numbers are rounded from their exact
-  values, by the same rule as sums.
+  values.
+- Candidates are listed with their roundings in the order of README.md's table.
 - The best division leaves the fewest candidates on average, among some dozens of calculations that
   are built for those that remain. A tie goes to the shortest.
 - A contradiction lists every answer, and points out each one whose removal would end it, and no

@@ -15,10 +15,10 @@ on the device, and type what it shows.
     Question 1, to divide 48,126,840 candidates:
       (-10/7 + 1)*7 + 3 = -3e-9
 
-    Question 2, to divide 65,700 candidates:
+    Question 2, to divide 98,550 candidates:
       3e5 - (5e-5 + 1e-5) - (5e-5 + 1e-6) - (5e-5 + 1e-7) - (5e-5 + 1e-8) - 3e5 =
 
-About a dozen questions divide the candidates, and about four more check your answers.
+About a dozen questions divide the candidates, and about five more check your answers.
 
 | Type | To |
 |-|-|
@@ -47,7 +47,8 @@ line or failed input or output, and 3 if you stopped early.
 
 With no calculations, it does each line of its input. A calculation has `+ - * /`, parentheses,
 numbers such as `1.5e-9`, and powers of the bases below, such as `2^-24`. On the command line, put
-`--` before a calculation that starts with `-(`.
+`--` before a calculation that starts with `-(`. It exits with 2 for a bad command line, a
+calculation that it can't read, or failed input or output.
 
 ## The candidates
 
@@ -61,13 +62,19 @@ numbers such as `1.5e-9`, and powers of the bases below, such as `2^-24`. On the
 | `--min-exponent` | from -1100 to 0. Unless underflow is gradual, a candidate's is at most 1 - digits |
 | `--display-rounding` | `chop`, `half-up` or `half-even` |
 
+The four `half-` roundings go to the nearest number, and take a tie away from zero (`half-up`), to
+an even digit (`half-even`), toward zero (`half-down`) or toward plus infinity (`half-ceiling`).
+Products, quotients and keyed numbers have no rounding of their own, and use the same one as sums.
+
 Overflow, signed zeros and functions such as square roots aren't modeled. The questions don't test
 how a device converts a number that it can't hold, such as 0.1 in binary, so the imitation assumes
 that it's rounded like any result. If you'll rely on that, supply such an answer of your own.
 
 A device that's outside this table can pass for a candidate that gives the same answers, as one that
-rounds ties downward usually does. One with more than 3 guard digits is told from `exact` only as far
-down as its range lets a question look. So try a few results that matter to you on the imitation.
+chops keyed numbers but rounds results does. One with more than 3 guard digits is told from `exact`
+only as far down as its range lets a question look. So try a few results that matter to you on the
+imitation. A device whose ties go toward minus infinity, or to an odd digit, ends in a contradiction
+if you skip nothing.
 
 ## What's proved, and what's tested
 
@@ -86,7 +93,8 @@ Proved:
 - An adder with 0 to 3 guard digits cuts off the smaller operand just that far below the larger
   one's last digit. Products, quotients and `exact` sums round as their true values would. Stringing
   these operations into a whole calculation is only tested.
-- A result that's in range is only rounded. What becomes of one below the range is only tested.
+- A result that's in range is only rounded. With `flush` or `error`, one becomes 0 or an error just
+  if it's still below the range once it's rounded. How `gradual` loses digits is only tested.
 - Of the scores that it's given, the planner picks the first lowest. Working them out is only tested.
 
 Checked on every run: before an imitation is offered, it does every supplied calculation again, and
@@ -97,6 +105,12 @@ Only tested:
   Python's decimal floats. A result with any exponent is shown, and can be typed back as an answer.
 - The family has each machine in the table above, once. A device that's just past its digits, its
   range or its guard digits ends in a contradiction.
+- If nothing is skipped, a device that rounds to nearest is left with just its own rule for ties, or
+  ends in a contradiction if that rule is outside the family. Whole sessions try all six rules in
+  each base, and the questions that separate them are tried at every precision and guard.
+- Drawn devices take at most 17.5 questions on average. That's checked by slow/question_count.py,
+  which has to be run by hand.
+- On a full disk, every command says so and exits with 2.
 - A report's table, count and command read back as just the candidates that are left, and its
   description has the right words for each option.
 - A session with true answers ends with the device among the candidates. If any one answer is
