@@ -9,18 +9,26 @@ None.
 3. Every candidate that's left is listed, and no other.
 4. If my answers contradict each other, I'm told which ones, and I'm given no imitation.
 5. Each question divides the remaining candidates as well as any that was built, or is marked as a
-   check. Unless it repeats one of mine, it doesn't depend on how my device rounds a keyed number.
+   check. Unless it repeats one of mine, or its heading says "keyed numbers", every remaining
+   candidate holds its numbers.
 6. Each candidate does the arithmetic that its description says, in integers alone.
-7. A device that rounds to nearest is never described with another rule for ties, if I answer truly
-   and skip nothing. That goes for all six: away from zero, toward zero, to an even or an odd digit,
-   and toward plus or minus infinity.
+7. Sums that round to nearest are never described with another rule for ties, if I answer truly and
+   skip nothing. That goes for all six: away from zero, toward zero, to an even or an odd digit, and
+   toward plus or minus infinity. It holds with any choices for products, quotients and keyed numbers.
+8. If my device is a candidate, and I answer truly and skip nothing, every candidate that's left has
+   its choices for products, quotients and keyed numbers.
+9. An `imitate` command that once worked always gives the same digits.
 
 ## Other rules
 - An answer is the number on the display, in scientific notation. I say how many significant digits
   that has, and how the display rounds is one more unknown.
 - Guard digits are the adder's. Products, quotients and keyed numbers are rounded from their exact
-  values.
-- Candidates are listed with their roundings in the order of README.md's table.
+  values, each by its own rounding, unless products are `no-guard`.
+- Candidates are listed with each option's choices in the order that README.md gives them.
+- A question on keyed numbers comes only once no decimal candidate is left. What a candidate can't
+  hold in it is a plain decimal of at most three digits. Skipping one skips them all, checks included.
+- The imitation's command names the rounding of products, quotients or keyed numbers only where it
+  differs from `--rounding`.
 - The best division leaves the fewest candidates on average, among some dozens of calculations that
   are built for those that remain. A tie goes to the shortest.
 - A contradiction lists every answer, and points out each one whose removal would end it, and no
@@ -41,7 +49,8 @@ None.
 - A decimal display that hides no digits never rounds, so its rounding is listed as `any`.
 - A minus sign applies after its number is keyed in and rounded, and before `*` and `/`.
 - Dividing by zero is an error, and an error anywhere in a calculation is its answer.
-- `flush` and `error` judge a result after it's rounded.
+- `gradual` loses digits by the operation's own rounding, and `no-guard` chops there. `flush` and
+  `error` judge a result after that rounding.
 - `imitate` stops with exit code 2 at the first calculation that it can't read.
 - Output that's lost, as on a full disk, ends any command with a message and exit code 2. But a
   closed pipe ends `imitate` and `--help` quietly, with 141.
