@@ -20,6 +20,22 @@ pub Guard is Shown, FromText {
   fn read(text: Str) -> Guard? { Guard.all.first_where(guard => guard.word == text) }
 }
 
+// A product is rounded from its exact value, or else cut short by a multiplier with no guard digit.
+pub type ProductRounding = from_exact(Rounding) | no_guard
+
+pub ProductRounding is Shown, FromText {
+  misfit = "must be no-guard, or one of the roundings that --rounding takes"
+
+  fn text(self) -> Text {
+    if self is :from_exact(rounding) { rounding.word } else { "no-guard" }
+  }
+
+  fn read(text: Str) -> ProductRounding? {
+    if text == "no-guard" { return :no_guard }
+    :from_exact(try Rounding.all.first_where(rounding => rounding.word == text))
+  }
+}
+
 pub table Underflow | meaning: Str {
   flush             | "becomes 0"
   gradual           | "loses digits one by one"
@@ -46,7 +62,10 @@ pub data Arithmetic {
   base: Base,
   digits: Digits,
   guard: Guard,
-  rounding: Rounding,
+  rounding: Rounding,  // This is for sums and differences.
+  product_rounding: ProductRounding,
+  quotient_rounding: Rounding,
+  key_rounding: Rounding,
   underflow: Underflow,
   // The smallest number that has all its digits is base^min_exponent.
   min_exponent: MinExponent,
@@ -57,6 +76,15 @@ pub fn Arithmetic.with_min_exponent(self, min_exponent: MinExponent) -> Arithmet
 }
 
 pub type Operator = add | subtract | multiply | divide
+
+// How the operator's result is rounded as it's stored.
+pub fn Arithmetic.rounding_of(self, operator: Operator) -> Rounding {
+  match operator {
+    :add | :subtract => @rounding
+    :multiply => if @product_rounding is :from_exact(rounding) { rounding } else { :chop }
+    :divide => @quotient_rounding
+  }
+}
 
 // Whether the number is numerator / denominator * base^exponent, cut off after a whole digit, with
 // a tail just if something was cut off.
@@ -113,6 +141,17 @@ pub spec fn is_aligned_sum(
   is_fraction(number, large.significand * radix.power(kept) + cut, 1, large.exponent - kept)
 }
 
+// What a multiplier's description means.
+pub spec fn is_product(number: Unrounded, unit: Arithmetic, left: Float, right: Float) -> Bool {
+  exact = left.significand * right.significand
+  exponent = left.exponent + right.exponent
+  if unit.product_rounding is not :no_guard { return is_fraction(number, exact, 1, exponent) }
+
+  // As 0.ddd times 0.ddd, it has twice the machine's places. The first half are kept, even if they
+  // start with a zero.
+  is_fraction(number, exact / unit.base.radix.power(unit.digits), 1, exponent + unit.digits)
+}
+
 pub spec fn is_quotient(number: Unrounded, unit: Arithmetic, left: Float, right: Float) -> Bool {
   extra = left.exponent - right.exponent - number.exponent
   numerator = left.significand * right.significand.sign() * unit.base.radix.power(extra)
@@ -156,8 +195,7 @@ pub fn Arithmetic.operate(self, left: Float, operator: Operator, right: Float) -
     can_be_rounded(number, self) and match operator {
       :add => is_sum(number, self, left, right)
       :subtract => is_sum(number, self, left, Float { ..right, significand: -right.significand })
-      :multiply =>
-        is_fraction(number, left.significand * right.significand, 1, left.exponent + right.exponent)
+      :multiply => is_product(number, self, left, right)
       :divide => is_quotient(number, self, left, right)
     }
   }
@@ -165,7 +203,7 @@ pub fn Arithmetic.operate(self, left: Float, operator: Operator, right: Float) -
   match operator {
     :add => @sum(left, right)
     :subtract => @sum(left, right.negated())
-    :multiply => signed(left.significand * right.significand, left.exponent + right.exponent)
+    :multiply => @product(left, right)
     :divide => if right == zero { none } else { @quotient(left, right) }
   }
 }
@@ -201,6 +239,17 @@ fn Arithmetic.sum(self, left: Float, right: Float) -> Unrounded {
   sticky
 }
 
+fn Arithmetic.product(self, left: Float, right: Float) -> Unrounded {
+  claim is_product(result, self, left, right) and not result.has_tail
+
+  exact = left.significand * right.significand
+  exponent = left.exponent + right.exponent
+  match @product_rounding {
+    :from_exact(_) => signed(exact, exponent)
+    :no_guard => signed(exact / @base.power(@digits), exponent + @digits)
+  }
+}
+
 // The quotient has at least one digit more than the arithmetic keeps.
 fn Arithmetic.quotient(self, left: Float, right: Float) -> Unrounded {
   proved require is_normal(left, @base, @digits), is_normal(right, @base, @digits), right != zero
@@ -227,7 +276,7 @@ spec fn is_in_range(number: Float, unit: Arithmetic) -> Bool {
     or number.significand.abs() >= unit.base.radix.power(unit.min_exponent - number.exponent)
 }
 
-pub fn Arithmetic.store(self, number: Unrounded) -> Outcome {
+pub fn Arithmetic.store(self, number: Unrounded, rounding: Rounding) -> Outcome {
   claim result.same_down_to <= @min_exponent
   claim if result.value is some(value) {
     is_normal(value, @base, @digits)
@@ -237,11 +286,11 @@ pub fn Arithmetic.store(self, number: Unrounded) -> Outcome {
 
   // A number that's in range is only rounded.
   claim if number.digits == 0 or number.leading_place(@base) >= @min_exponent {
-    result.value == number.round_to(@base, @digits, @rounding)
+    result.value == number.round_to(@base, @digits, rounding)
   }
 
   // `flush` and `error` judge a number after it's rounded, which may have brought it into range.
-  spec once_rounded = number.round_to(@base, @digits, @rounding)
+  spec once_rounded = number.round_to(@base, @digits, rounding)
   claim match @underflow {
     :flush => result.value == if is_in_range(once_rounded, self) { once_rounded } else { zero }
     :error => if is_in_range(once_rounded, self) {
@@ -252,9 +301,9 @@ pub fn Arithmetic.store(self, number: Unrounded) -> Outcome {
     :gradual => true
   }
 
-  if @underflow is :gradual { return @store_gradually(number) }
+  if @underflow is :gradual { return @store_gradually(number, rounding) }
 
-  rounded = number.round_to(@base, @digits, @rounding)
+  rounded = number.round_to(@base, @digits, rounding)
   proof range_goes_by_first_digit(self, rounded)
   leading = rounded.exponent + @digits - 1
   if rounded == zero or leading >= @min_exponent { return Outcome { value: rounded } }
@@ -270,18 +319,18 @@ pub fn Arithmetic.smallest_place(self) -> Int {
   if @underflow is :gradual { @min_exponent - @digits + 1 } else { @min_exponent }
 }
 
-fn Arithmetic.store_gradually(self, number: Unrounded) -> Outcome {
+fn Arithmetic.store_gradually(self, number: Unrounded, rounding: Rounding) -> Outcome {
   leading = number.leading_place(@base)
   place = @smallest_place()
   loses_nothing = number.digits == 0
     or leading >= @min_exponent
     or (not number.has_tail and leading >= place and number.trailing_place(@base) >= place)
   if loses_nothing {
-    return Outcome { value: number.round_to(@base, @digits, @rounding) }
+    return Outcome { value: number.round_to(@base, @digits, rounding) }
   }
 
   // What's two places below the smallest number is less than half of it, and so rounds alike.
-  rounded = number.round_at(@base, place, @rounding)
+  rounded = number.round_at(@base, place, rounding)
   if rounded.digits == 0 and leading + 2 <= place {
     return Outcome { value: zero, same_down_to: max(leading + @digits + 1, lowest_min_exponent) }
   }
@@ -290,8 +339,14 @@ fn Arithmetic.store_gradually(self, number: Unrounded) -> Outcome {
 }
 
 // Candidates are eliminated a range at a time, so this is what keeps that from taking a wrong one.
-pub proof fn same_down_to_is_true(unit: Arithmetic, number: Unrounded, lower: MinExponent) {
-  require unit.store(number).same_down_to <= lower <= unit.min_exponent
+pub proof fn same_down_to_is_true(
+  unit: Arithmetic,
+  number: Unrounded,
+  rounding: Rounding,
+  lower: MinExponent,
+) {
+  require unit.store(number, rounding).same_down_to <= lower <= unit.min_exponent
 
-  claim unit.with_min_exponent(lower).store(number).value == unit.store(number).value
+  claim unit.with_min_exponent(lower).store(number, rounding).value
+    == unit.store(number, rounding).value
 }

@@ -5,6 +5,9 @@ const three_digits = Arithmetic {
   digits: 3,
   guard: :exact,
   rounding: :half_even,
+  product_rounding: :from_exact(:half_even),
+  quotient_rounding: :half_even,
+  key_rounding: :half_even,
   underflow: :gradual,
   min_exponent: -9,
 }
@@ -12,7 +15,7 @@ const three_digits = Arithmetic {
 fn float(significand: Int, exponent: Int) -> Float { Float { significand, exponent } }
 
 fn Arithmetic.result(self, left: Float, operator: Operator, right: Float) -> Float? {
-  @store(try @operate(left, operator, right)).value
+  @store(try @operate(left, operator, right), @rounding_of(operator)).value
 }
 
 test "10.1 - 9.93 needs a guard digit" {
@@ -56,15 +59,15 @@ table grows(rounding: Rounding, is_negative: Bool, between: Between) -> Bool {
 
 test "a number just below the range underflows unless it's rounded up into it" {
   (base, rounding, is_negative) = (each(Base.all), each(Rounding.all), each(false, true))
-  unit = Arithmetic { ..three_digits, base, digits: base.digit_count(999), rounding }
+  unit = Arithmetic { ..three_digits, base, digits: base.digit_count(999) }
   smallest = Float { significand: base.power(unit.digits - 1), exponent: -8 - unit.digits }
   for between in Between.all {
     // The machine's digits are all the highest, and two more follow them.
     shortfall = base.power(2) / 2 + 1 - Int(between)
     digits = base.power(unit.digits + 2) - shortfall
     number = Unrounded { is_negative, digits, exponent: -11 - unit.digits }
-    flushed = Arithmetic { ..unit, underflow: :flush }.store(number).value
-    refused = Arithmetic { ..unit, underflow: :error }.store(number).value
+    flushed = Arithmetic { ..unit, underflow: :flush }.store(number, rounding).value
+    refused = Arithmetic { ..unit, underflow: :error }.store(number, rounding).value
     if grows(rounding, is_negative, between) {
       expect flushed == refused
         and flushed == if is_negative { smallest.negated() } else { smallest }
@@ -106,15 +109,29 @@ test "a result is the same as far down as it says" (
   base: Base,
   guard: Guard,
   rounding: Rounding,
+  product_rounding: ProductRounding,
+  quotient_rounding: Rounding,
   underflow: Underflow,
 ) {
   var rng = random.new(seed)
   digits = rng.between(base.digit_count(999), base.digit_count(max_significand) - 1)
-  arithmetic = Arithmetic { base, digits, guard, rounding, underflow, min_exponent: 0 }
+  arithmetic = Arithmetic {
+    ..three_digits,
+    base,
+    digits,
+    guard,
+    rounding,
+    product_rounding,
+    quotient_rounding,
+    underflow,
+    min_exponent: 0,
+  }
+
   for operator in Operator.all {
     left = draw_float(edit rng, arithmetic, -rng.below(digits + 3))
     right = draw_float(edit rng, arithmetic, -rng.below(digits + 3))
-    outcome = arithmetic.store(arithmetic.operate(left, operator, right) else panic("no zero"))
+    number = arithmetic.operate(left, operator, right) else panic("no zero")
+    outcome = arithmetic.store(number, arithmetic.rounding_of(operator))
     for min_exponent in max(outcome.same_down_to, -3 * digits - 9)..0 {
       expect Arithmetic { ..arithmetic, min_exponent }.result(left, operator, right)
         == outcome.value

@@ -60,7 +60,17 @@ fn add_variants(edit groups: List<Group>, base: Base, digits: Int, width: Width)
         for shortening in Shortening.all {
           min_exponent = highest_min_exponent(digits, underflow)
           top = Machine {
-            arithmetic: Arithmetic { base, digits, guard, rounding, underflow, min_exponent },
+            arithmetic: Arithmetic {
+              base,
+              digits,
+              guard,
+              rounding,
+              product_rounding: :from_exact(rounding),
+              quotient_rounding: rounding,
+              key_rounding: rounding,
+              underflow,
+              min_exponent,
+            },
             display: Display { width, shortening },
           }
 

@@ -1,5 +1,7 @@
 import random
-import ./samples { double, draw_machine, has_machine, hp, members, parsed, pocket, system_360 }
+import ./samples {
+  double, draw_machine, has_machine, hp, members, parsed, pocket, system_360, with_rounding,
+}
 
 test "the family has each well-known machine once" {
   device = each(hp, pocket, system_360, double)
@@ -28,6 +30,7 @@ test "the family has each machine that README.md promises, once" (device: Machin
     arithmetic: Arithmetic { ..device.arithmetic, digits, min_exponent },
   }
 
+  promised = with_rounding(promised, device.arithmetic.rounding)
   if not promised.hides_digits() { promised.display.shortening = :half_up }
   expect whole(device.display.width).count(group => has_machine([group], promised)) == 1
 }

@@ -20,10 +20,10 @@ pub fn Machine.hides_digits(self) -> Bool {
 
 // Whether each of the calculation's numbers goes in unchanged.
 pub fn Machine.holds_numbers(self, calculation: Calculation) -> Bool {
-  chopping = Arithmetic { ..@arithmetic, rounding: :chop }
-  key_in(chopping, calculation).all(instruction => {
+  unit = @arithmetic
+  key_in(unit, calculation).all(instruction => {
     :load(number) = instruction else return true
-    chopping.store(number).value == number.round_to(chopping.base, chopping.digits, :ceiling)
+    unit.store(number, :chop).value == number.round_to(unit.base, unit.digits, :ceiling)
   })
 }
 
@@ -65,7 +65,13 @@ pub fn evaluate(unit: Arithmetic, program: [Instruction]) -> Outcome {
       }
     }
 
-    stored = unit.store(unrounded)
+    rounding = if instruction is :apply(operator) {
+      unit.rounding_of(operator)
+    } else {
+      unit.key_rounding
+    }
+
+    stored = unit.store(unrounded, rounding)
     same_down_to = max(same_down_to, stored.same_down_to)
     stack.push(stored.value else return Outcome { value: none, same_down_to })
   }

@@ -5,6 +5,7 @@ import ./family { Answer }
 import ./machine { Machine }
 import ./samples {
   double, draw_machine, has_machine, holds_every_number, hp, near, parsed, pocket, system_360,
+  with_rounding,
 }
 
 // Asks until nothing divides the candidates, and returns those that are left.
@@ -46,7 +47,7 @@ test "a skipped question gives way to the next best" {
 }
 
 test "of the questions that divide equally well, the shortest is asked first" {
-  floor = Machine { ..hp, arithmetic: Arithmetic { ..hp.arithmetic, rounding: :floor } }
+  floor = with_rounding(hp, :floor)
   groups = [hp, floor].map(top => Group { top, lowest: -99 })
   separating =
     questions.build(groups).filter(text => hp.answer(parsed(text)) != floor.answer(parsed(text)))
@@ -66,6 +67,9 @@ test "related bases are separated even if every question for any base misses the
       digits: 5,
       guard: :no_digits,
       rounding: :floor,
+      product_rounding: :from_exact(:floor),
+      quotient_rounding: :floor,
+      key_rounding: :floor,
       underflow: :gradual,
       min_exponent: -180,
     },

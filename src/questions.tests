@@ -1,7 +1,7 @@
 import ./calculation { Calculation }
 import ./display { Reading }
 import ./digits { Rounding }
-import ./samples { holds_every_number, parsed }
+import ./samples { holds_every_number, parsed, with_rounding }
 
 // Otherwise there would be no keypad for them, and the questions would run out at once.
 test "the questions for any base tell every binary candidate from every decimal one" {
@@ -29,10 +29,6 @@ fn shortest_ranges(base: Base, rounding: Rounding) -> List<Machine> {
   })
 }
 
-fn Machine.with_rounding(self, rounding: Rounding) -> Machine {
-  Machine { ..self, arithmetic: Arithmetic { ..@arithmetic, rounding } }
-}
-
 fn alone(device: Machine) -> Group {
   Group { top: device, lowest: device.arithmetic.min_exponent }
 }
@@ -40,7 +36,7 @@ fn alone(device: Machine) -> Group {
 test "the questions tell every two roundings apart, at every precision and with any guard" {
   set_time_limit(120s)
   for device in shortest_ranges(each(Base.all), :chop) {
-    var alike: List<List<Machine>> = [Rounding.all.map(rounding => device.with_rounding(rounding))]
+    var alike: List<List<Machine>> = [Rounding.all.map(rounding => with_rounding(device, rounding))]
     for text in build(alike[0].map(alone)) {
       question = parsed(text)
       alike = alike
@@ -56,7 +52,7 @@ test "the questions tell every two roundings apart, at every precision and with 
 // in which just one step is rounded. On a tie, those are the rules of floor and of to-odd.
 fn outside_answers(device: Machine, question: Calculation) -> List<Reading> {
   ways: List<Rounding> = [:half_up, :half_down, :floor, :to_odd]
-  answers = ways.map(rounding => device.with_rounding(rounding).answer(question))
+  answers = ways.map(rounding => with_rounding(device, rounding).answer(question))
   is_tie = answers[0] != answers[1]
   copy if is_tie { answers[2..] } else { answers[..1] }
 }

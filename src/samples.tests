@@ -5,7 +5,7 @@ import ./arithmetic { Arithmetic }
 import ./calculation { Calculation }
 import ./convert { convert_big }
 import ./display { Display, Width }
-import ./digits { Base }
+import ./digits { Base, Rounding }
 import ./family { Group }
 import ./machine { Machine }
 import ./options { MachineOptions }
@@ -20,6 +20,9 @@ pub const hp = Machine {
     digits: 10,
     guard: :exact,
     rounding: :half_up,
+    product_rounding: :from_exact(:half_up),
+    quotient_rounding: :half_up,
+    key_rounding: :half_up,
     underflow: :flush,
     min_exponent: -99,
   },
@@ -32,6 +35,9 @@ pub const pocket = Machine {
     digits: 8,
     guard: :no_digits,
     rounding: :chop,
+    product_rounding: :from_exact(:chop),
+    quotient_rounding: :chop,
+    key_rounding: :chop,
     underflow: :gradual,
     min_exponent: 0,
   },
@@ -44,6 +50,9 @@ pub const system_360 = Machine {
     digits: 6,
     guard: :one,
     rounding: :chop,
+    product_rounding: :from_exact(:chop),
+    quotient_rounding: :chop,
+    key_rounding: :chop,
     underflow: :error,
     min_exponent: -65,
   },
@@ -56,10 +65,26 @@ pub const double = Machine {
     digits: 53,
     guard: :exact,
     rounding: :half_even,
+    product_rounding: :from_exact(:half_even),
+    quotient_rounding: :half_even,
+    key_rounding: :half_even,
     underflow: :gradual,
     min_exponent: -1022,
   },
   display: Display { width: 17, shortening: :half_even },
+}
+
+// The same machine, with this rounding for everything.
+pub fn with_rounding(device: Machine, rounding: Rounding) -> Machine {
+  arithmetic = Arithmetic {
+    ..device.arithmetic,
+    rounding,
+    product_rounding: :from_exact(rounding),
+    quotient_rounding: rounding,
+    key_rounding: rounding,
+  }
+
+  Machine { ..device, arithmetic }
 }
 
 // A part of the family that's quick to search: the device's base, and its precision or one more.

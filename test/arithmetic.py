@@ -88,8 +88,11 @@ def key_decimal(text):
     return magnitude.copy_negate() if text.startswith("-") else magnitude
 
 
+OWN_ROUNDINGS = {"product-rounding": ROUNDINGS + ["no-guard"] * 4, "quotient-rounding": ROUNDINGS,
+                 "key-rounding": ROUNDINGS}
 for _ in range(800):
     m = draw_machine()
+    m |= {name: rng.choice(words) for name, words in OWN_ROUNDINGS.items() if rng.random() < 0.6}
     lines = [*draw_cases(m), *(draw_nested(m, 3) for _ in range(10))]
     compare(m, lines, lambda line: model.answer(m, line))
 

@@ -38,13 +38,17 @@ def round_at(x, base, place, rounding):
     }[rounding]
 
 
-def store(m, x):
+def rounding_of(m, name):
+    return m.get(f"{name}-rounding", m["rounding"])
+
+
+def store(m, x, rounding):
     if x == 0:
         return x
     leading = leading_place(x, m["base"])
     if m["underflow"] == "gradual":
         leading = max(leading, m["min-exponent"])
-    x = round_at(x, m["base"], leading - m["digits"] + 1, m["rounding"])
+    x = round_at(x, m["base"], leading - m["digits"] + 1, rounding)
     if m["underflow"] == "gradual" or abs(x) >= Fraction(m["base"]) ** m["min-exponent"]:
         return x
     if m["underflow"] == "error":
@@ -55,14 +59,21 @@ def store(m, x):
 def evaluate(m, node):
     if isinstance(node, ast.Constant):
         base, _, exponent = node.value.partition("^")
-        return store(m, Fraction(base) ** int(exponent or 1))
+        return store(m, Fraction(base) ** int(exponent or 1), rounding_of(m, "key"))
     if isinstance(node, ast.UnaryOp):
         return -evaluate(m, node.operand)
     x, y = evaluate(m, node.left), evaluate(m, node.right)
     if isinstance(node.op, (ast.Add, ast.Sub)) and m["guard"] != "exact" and x and y:
         last = leading_place(max(abs(x), abs(y)), m["base"]) - m["digits"] + 1 - m["guard"]
         x, y = (round_at(v, m["base"], last, "chop") for v in (x, y))
-    return store(m, OPERATORS[type(node.op)](x, y))
+    z = OPERATORS[type(node.op)](x, y)
+    own = {ast.Mult: rounding_of(m, "product"), ast.Div: rounding_of(m, "quotient")}
+    rounding = own.get(type(node.op), m["rounding"])
+    if rounding == "no-guard" and z:
+        # Each factor is 0.ddd times a power of the base.
+        scale = Fraction(m["base"]) ** sum(leading_place(v, m["base"]) + 1 for v in (x, y))
+        return store(m, round_at(z / scale, m["base"], -m["digits"], "chop") * scale, "chop")
+    return store(m, z, rounding)
 
 
 def answer(m, text):
