@@ -4,7 +4,8 @@ import unicode
 import ./family { Group }
 
 const headings: List<Text> = [
-  "base", "digits", "guard", "rounding", "underflow", "min-exponent", "display-rounding",
+  "base", "digits", "guard", "rounding", "product-rounding", "quotient-rounding", "key-rounding",
+  "underflow", "min-exponent", "display-rounding",
 ]
 
 type Row = List<Text>
@@ -16,6 +17,9 @@ fn row_of(group: Group) -> Row {
     "{unit.digits}",
     unit.guard.word,
     unit.rounding.word,
+    unit.product_rounding.text(),
+    unit.quotient_rounding.word,
+    unit.key_rounding.word,
     "{unit.underflow.name}",
     if group.size() == 1 { "{group.lowest}" } else { "{group.lowest}..{group.highest()}" },
     if group.top.hides_digits() { group.top.display.shortening.rounding.word } else { "any" },

@@ -1,6 +1,6 @@
 import random
 import ./machine { Machine }
-import ./samples { are_same_groups, double, draw_machine, hp, near, read_table }
+import ./samples { are_same_groups, double, draw_machine, hp, near, read_table, with_rounding }
 
 test "every candidate is listed once, and no other" (seed: Int, percent: u8) {
   set_time_limit(120s)
@@ -22,7 +22,13 @@ test "every candidate is listed once, and no other" (seed: Int, percent: u8) {
 }
 
 test "the roundings are listed in the order that README.md gives them" {
-  expect format(near(hp))
+  groups = near(hp).map(group => {
+    var top = with_rounding(group.top, :chop)
+    top.arithmetic.rounding = group.top.arithmetic.rounding
+    Group { ..group, top }
+  })
+
+  expect format(Set.of(groups).keys())
     .contains(" chop,half-up,half-even,floor,ceiling,to-odd,half-down,half-ceiling ")
 }
 
@@ -34,9 +40,10 @@ test "candidates that are alike share a row" {
   })
 
   expect format(groups + [other]) == """
-    base  digits  guard          rounding    underflow  min-exponent  display-rounding
-    10    10      0,1,2,3,exact  chop,floor  flush      -1100..-9     any
-    2     53      exact          half-even   gradual    -1030..-1022  half-even
+    base  digits  guard          rounding   product-rounding  quotient-rounding  key-rounding  underflow  min-exponent  display-rounding
+    10    10      0,1,2,3,exact  chop       chop              chop               chop          flush      -1100..-9     any
+    10    10      0,1,2,3,exact  floor      floor             floor              floor         flush      -1100..-9     any
+    2     53      exact          half-even  half-even         half-even          half-even     gradual    -1030..-1022  half-even
 
     """
 }

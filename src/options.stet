@@ -25,7 +25,7 @@ pub MachineOptions is cli.Cli {
   base as "--base BASE"
   guard as "--guard N"
   rounding as "--rounding"
-  product_rounding as "--product-rounding ROUNDING"
+  product_rounding as "--product-rounding NAME"
   quotient_rounding as "--quotient-rounding"
   key_rounding as "--key-rounding"
   underflow as "--underflow"

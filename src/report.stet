@@ -118,7 +118,10 @@ fn describe(device: Machine) -> Text {
     ["Base", "{unit.base}"],
     ["Precision", "{unit.digits} digits"],
     ["Guard digits", describe_guard(unit)],
-    ["Rounding", unit.rounding.meaning],
+    ["Sums", unit.rounding.meaning],
+    ["Products", describe_products(unit)],
+    ["Quotients", unit.quotient_rounding.meaning],
+    ["Keyed numbers", unit.key_rounding.meaning],
     ["Underflow", "a result below {limit} {unit.underflow.meaning}"],
     ["Display", "{device.display.width} decimal digits, {shortening}"],
   ]
@@ -130,5 +133,12 @@ fn describe_guard(unit: Arithmetic) -> Text {
     :no_digits => "none"
     :one | :two | :three => "{unit.guard}"
     :exact => "enough to round every sum from its exact value"
+  }
+}
+
+fn describe_products(unit: Arithmetic) -> Text {
+  match unit.product_rounding {
+    :from_exact(rounding) => rounding.meaning
+    :no_guard => "toward zero, with no guard digit"
   }
 }

@@ -10,12 +10,15 @@ test "describes the one candidate that's left" {
   expect conclusion(evidence, true) == """
     One candidate is left:
 
-      Base          16
-      Precision     6 digits
-      Guard digits  1
-      Rounding      toward zero
-      Underflow     a result below 16^-65 (about 5.397605e-79) is an error
-      Display       7 decimal digits, rounded toward zero
+      Base           16
+      Precision      6 digits
+      Guard digits   1
+      Sums           toward zero
+      Products       toward zero
+      Quotients      toward zero
+      Keyed numbers  toward zero
+      Underflow      a result below 16^-65 (about 5.397605e-79) is an error
+      Display        7 decimal digits, rounded toward zero
 
     It gives every answer that was supplied:
 
@@ -63,6 +66,7 @@ test "a report's table, count and command read back as the survivors" (seed: Int
 fn says(option: Str, value: Str, row: Str) -> Text {
   others =
     "--base 10 --digits 12 --guard 0 --rounding chop --underflow flush --display-rounding chop"
+      + " --product-rounding floor --quotient-rounding floor --key-rounding floor"
   words = others.split_text("--")
     .map(pair => if pair.starts_with("{option} ") { "{option} {value} " } else { "{pair}" })
   description = describe(described("{words.join("--")} --min-exponent -99 --display 10"))
@@ -70,22 +74,27 @@ fn says(option: Str, value: Str, row: Str) -> Text {
 }
 
 test says {
-  "guard", "0", "Guard digits"             => "none"
-  "guard", "1", "Guard digits"             => "1"
-  "guard", "2", "Guard digits"             => "2"
-  "guard", "3", "Guard digits"             => "3"
-  "guard", "exact", "Guard digits"         => "enough to round every sum from its exact value"
-  "rounding", "chop", "Rounding"           => "toward zero"
-  "rounding", "half-up", "Rounding"        => "to nearest, with ties away from zero"
-  "rounding", "half-even", "Rounding"      => "to nearest, with ties to an even digit"
-  "rounding", "floor", "Rounding"          => "toward minus infinity"
-  "rounding", "ceiling", "Rounding"        => "toward plus infinity"
-  "rounding", "to-odd", "Rounding"         => "to the neighbor whose last digit is odd"
-  "rounding", "half-down", "Rounding"      => "to nearest, with ties toward zero"
-  "rounding", "half-ceiling", "Rounding"   => "to nearest, with ties toward plus infinity"
-  "underflow", "flush", "Underflow"        => "a result below 10^-99 becomes 0"
-  "underflow", "gradual", "Underflow"      => "a result below 10^-99 loses digits one by one"
-  "underflow", "error", "Underflow"        => "a result below 10^-99 is an error"
-  "display-rounding", "half-up", "Display" => "10 decimal digits, rounded to nearest, with ties away from zero"
-  "digits", "10", "Display"                => "10 decimal digits, with none hidden"
+  "guard", "0", "Guard digits"                => "none"
+  "guard", "1", "Guard digits"                => "1"
+  "guard", "2", "Guard digits"                => "2"
+  "guard", "3", "Guard digits"                => "3"
+  "guard", "exact", "Guard digits"            => "enough to round every sum from its exact value"
+  "rounding", "chop", "Sums"                  => "toward zero"
+  "rounding", "half-up", "Sums"               => "to nearest, with ties away from zero"
+  "rounding", "half-even", "Sums"             => "to nearest, with ties to an even digit"
+  "rounding", "floor", "Sums"                 => "toward minus infinity"
+  "rounding", "ceiling", "Sums"               => "toward plus infinity"
+  "rounding", "to-odd", "Sums"                => "to the neighbor whose last digit is odd"
+  "rounding", "half-down", "Sums"             => "to nearest, with ties toward zero"
+  "rounding", "half-ceiling", "Sums"          => "to nearest, with ties toward plus infinity"
+  "product-rounding", "chop", "Products"      => "toward zero"
+  "product-rounding", "no-guard", "Products"  => "toward zero, with no guard digit"
+  "product-rounding", "ceiling", "Products"   => "toward plus infinity"
+  "quotient-rounding", "ceiling", "Quotients" => "toward plus infinity"
+  "key-rounding", "ceiling", "Keyed numbers"  => "toward plus infinity"
+  "underflow", "flush", "Underflow"           => "a result below 10^-99 becomes 0"
+  "underflow", "gradual", "Underflow"         => "a result below 10^-99 loses digits one by one"
+  "underflow", "error", "Underflow"           => "a result below 10^-99 is an error"
+  "display-rounding", "half-up", "Display"    => "10 decimal digits, rounded to nearest, with ties away from zero"
+  "digits", "10", "Display"                   => "10 decimal digits, with none hidden"
 }
