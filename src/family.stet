@@ -3,7 +3,7 @@
 import parallel
 import ./arithmetic { Arithmetic, Guard, MinExponent, Underflow, is_precision, lowest_min_exponent }
 import ./calculation { Calculation }
-import ./digits { Base, Rounding }
+import ./digits { Base, Float, Rounding }
 import ./display { Display, Reading, Shortening, Width }
 import ./machine { Machine, evaluate, evaluates_alike, key_in }
 
@@ -232,12 +232,34 @@ fn Group.sift(self, answer: Answer) -> Sifted {
 
 pub spec fn total(groups: [Group]) -> Int { groups.sum(group => group.size()) }
 
-// Counts the candidates that give each reading.
+// Counts the candidates that give each reading. Planning spends nearly all of its time here. So
+// neighbors that must calculate alike share one calculation, and each result is shown only once.
 pub fn tally(groups: [Group], calculation: Calculation) -> Map<Reading, Int> {
   var counts = Map<Reading, Int>()
-  for group in groups {
-    for part in group.split(calculation) {
-      counts.get_or_insert(part.reading, 0) += part.group.size()
+  for peers in groups.chunks_by(group => (group.top.arithmetic.base, group.top.arithmetic.digits)) {
+    for (value, screen), size in tally_results(peers, calculation) {
+      counts.get_or_insert(screen.show(value, peers[0].top.arithmetic.base), 0) += size
+    }
+  }
+
+  counts
+}
+
+// Counts the candidates that send each result to each display. They have one base and precision.
+fn tally_results(peers: [Group], calculation: Calculation) -> Map<(Float?, Display), Int> {
+  program = key_in(peers[0].top.arithmetic, calculation)
+  needs = machine.needs_of(peers[0].top.arithmetic, program)
+  var counts = Map<(Float?, Display), Int>()
+  for alike in peers.chunks_by(group => (needs.simplify(group.top.arithmetic), group.lowest)) {
+    var highest: Int = alike[0].highest()
+    while highest >= alike[0].lowest {
+      outcome = evaluate(alike[0].top.arithmetic.with_min_exponent(highest), program)
+      size = highest - max(outcome.same_down_to, alike[0].lowest) + 1
+      for group in alike {
+        counts.get_or_insert((outcome.value, group.top.display), 0) += size
+      }
+
+      highest -= size
     }
   }
 

@@ -118,3 +118,35 @@ test "a product at the end of the range splits off the last candidate" {
   sizes = group.split(parsed("1e-550*1e-550")).map(part => (part.reading.text(), part.group.size()))
   expect sizes == [("0", 1001), ("1e-1100", 1)]
 }
+
+test "neighbors that differ in one rounding are tallied as each would be alone" (
+  seed: Int,
+  other: Machine,
+) {
+  var rng = random.new(seed)
+  var top = draw_machine(edit rng)
+  var tops: List<Machine> = [top]
+  top.display = other.display
+  tops.push(top)
+  top.arithmetic.key_rounding = other.arithmetic.key_rounding
+  tops.push(top)
+  top.arithmetic.quotient_rounding = other.arithmetic.quotient_rounding
+  tops.push(top)
+  top.arithmetic.product_rounding = other.arithmetic.product_rounding
+  tops.push(top)
+
+  (base, highest) = (top.arithmetic.base, top.arithmetic.min_exponent)
+  groups = tops.map(device => Group { top: device, lowest: max(highest - 70, -1100) })
+    + [Group { top, lowest: highest }]
+  one_digit_more =
+    "{base.power(top.arithmetic.digits + 1) - 1} - {base}^{top.arithmetic.digits + 1}"
+  below_range = "{base}^{top.arithmetic.smallest_place() - 1}"
+  for text in [draw_calculation(edit rng, base, rng.below(3)), one_digit_more, below_range] {
+    var counts = Map<Reading, Int>()
+    for part in groups.flat_map(group => group.split(parsed(text))) {
+      counts.get_or_insert(part.reading, 0) += part.group.size()
+    }
+
+    expect tally(groups, parsed(text)) == counts
+  }
+}
