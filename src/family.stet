@@ -1,7 +1,9 @@
 // The candidates. There are tens of millions, so those that differ only in min_exponent are kept
 // together as a range, which is split when a calculation underflows for only a part of it.
 import parallel
-import ./arithmetic { Arithmetic, Guard, MinExponent, Underflow, is_precision, lowest_min_exponent }
+import ./arithmetic {
+  Arithmetic, Guard, MinExponent, ProductRounding, Underflow, is_precision, lowest_min_exponent,
+}
 import ./calculation { Calculation }
 import ./digits { Base, Float, Rounding }
 import ./display { Display, Reading, Shortening, Width }
@@ -53,33 +55,45 @@ pub fn highest_min_exponent(digits: Int, underflow: Underflow) -> Int {
   if underflow is :gradual { 0 } else { 1 - digits }
 }
 
+// The sums' own rounding, and the other one that's found beside it.
+fn choices_beside(sums: Rounding) -> List<Rounding> {
+  [sums, if sums is :chop { :half_up } else { :chop }]
+}
+
 fn add_variants(edit groups: List<Group>, base: Base, digits: Int, width: Width) {
   for guard in Guard.all {
     for rounding in Rounding.all {
+      choices = choices_beside(rounding)
+      product_choices = choices.map(choice => ProductRounding.from_exact(choice)) + [:no_guard]
       for underflow in Underflow.all {
-        for shortening in Shortening.all {
-          min_exponent = highest_min_exponent(digits, underflow)
-          top = Machine {
-            arithmetic: Arithmetic {
+        // What a calculation is least likely to need varies fastest, so that `tally` can share it.
+        for product_rounding in product_choices {
+          for quotient_rounding in choices {
+            add_displays(edit groups, width, Arithmetic {
               base,
               digits,
               guard,
               rounding,
-              product_rounding: :from_exact(rounding),
-              quotient_rounding: rounding,
+              product_rounding,
+              quotient_rounding,
               key_rounding: rounding,
               underflow,
-              min_exponent,
-            },
-            display: Display { width, shortening },
-          }
-
-          // A display that shows every digit never rounds, so there's only one kind of it.
-          if top.hides_digits() or shortening is :half_up {
-            groups.push(Group { top, lowest: lowest_min_exponent })
+              min_exponent: highest_min_exponent(digits, underflow),
+            })
           }
         }
       }
+    }
+  }
+}
+
+fn add_displays(edit groups: List<Group>, width: Width, arithmetic: Arithmetic) {
+  for shortening in Shortening.all {
+    top = Machine { arithmetic, display: Display { width, shortening } }
+
+    // A display that shows every digit never rounds, so there's only one kind of it.
+    if top.hides_digits() or shortening is :half_up {
+      groups.push(Group { top, lowest: lowest_min_exponent })
     }
   }
 }

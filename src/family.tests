@@ -12,7 +12,11 @@ test "the family has each well-known machine once" {
 }
 
 // The other tests draw their devices from the family, so they wouldn't miss one that it lacks.
-test "the family has each machine that README.md promises, once" (device: Machine, depth: u16) {
+test "the family has each machine that README.md promises, once" (
+  device: Machine,
+  depth: u16,
+  mixture: u8,
+) {
   (fewest, most) = match device.arithmetic.base {
     :binary => (10, 60)
     :quaternary => (5, 30)
@@ -30,18 +34,23 @@ test "the family has each machine that README.md promises, once" (device: Machin
     arithmetic: Arithmetic { ..device.arithmetic, digits, min_exponent },
   }
 
-  promised = with_rounding(promised, device.arithmetic.rounding)
+  sums = device.arithmetic.rounding
+  second: Rounding = if sums is :chop { :half_up } else { :chop }
+  promised = with_rounding(promised, sums)
+  if mixture % 3 == 1 { promised.arithmetic.product_rounding = :from_exact(second) }
+  if mixture % 3 == 2 { promised.arithmetic.product_rounding = :no_guard }
+  if mixture % 2 == 1 { promised.arithmetic.quotient_rounding = second }
   if not promised.hides_digits() { promised.display.shortening = :half_up }
   expect whole(device.display.width).count(group => has_machine([group], promised)) == 1
 }
 
 test "the family's size" {
   // Six bases have 131 precisions, and a display of ten shows every digit of 12 of them.
-  expect whole(10).size == (131 * 3 - 12 * 2) * 5 * 8 * 3
+  expect whole(10).size == (131 * 3 - 12 * 2) * 5 * 8 * 3 * 3 * 2
 
   // The 16 decimal precisions have 1,101 ranges each. Without gradual underflow, p digits lose
   // p - 1.
-  expect count(in_base(:decimal, 18)) == 5 * 8 * (16 * 3 * 1101 - 2 * 152)
+  expect count(in_base(:decimal, 18)) == 5 * 8 * 3 * 2 * (16 * 3 * 1101 - 2 * 152)
 }
 
 table Probe | text: Str {

@@ -1,4 +1,5 @@
 import random
+import ./digits { Rounding }
 import ./machine { Machine }
 import ./samples { are_same_groups, double, draw_machine, hp, near, read_table, with_rounding }
 
@@ -32,11 +33,25 @@ test "the roundings are listed in the order that README.md gives them" {
     .contains(" chop,half-up,half-even,floor,ceiling,to-odd,half-down,half-ceiling ")
 }
 
+test "the other roundings are listed with the sums' own first" {
+  (sums, cells) = each(
+    (Rounding.chop, "chop chop,half-up,no-guard chop,half-up chop"),
+    (Rounding.to_odd, "to-odd to-odd,chop,no-guard to-odd,chop to-odd"),
+    (Rounding.floor, "floor floor,chop,no-guard floor,chop floor"),
+  )
+  table = format(near(double).filter(group => group.top.arithmetic.rounding == sums))
+  expect table.lines()[1].words().list()[3..7].join(" ") == cells
+}
+
 test "candidates that are alike share a row" {
   other = Group { top: double, lowest: -1030 }
   groups = near(hp).filter(group => {
     unit = group.top.arithmetic
-    unit.digits == 10 and unit.rounding is :chop | :floor and unit.underflow is :flush
+    unit.digits == 10
+      and unit.rounding is :chop | :floor
+      and unit.underflow is :flush
+      and unit.product_rounding == :from_exact(unit.rounding)
+      and unit.quotient_rounding == unit.rounding
   })
 
   expect format(groups + [other]) == """

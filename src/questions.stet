@@ -20,6 +20,14 @@ const for_any_base: List<Text> = [
   "(900/7 - 128)*7 - 4",
 ]
 
+// These show one quotient's error. Enough digits cancel that even no-guard's product is exact.
+const for_divider: List<Text> = [
+  "(13/3 - 4)*3 - 1",
+  "(14/3 - 4)*3 - 2",
+  "(-13/3 + 4)*3 + 1",
+  "(-14/3 + 4)*3 + 2",
+]
+
 // The most factors that a person should have to multiply, to reach a small number.
 const max_factors = 4
 
@@ -68,6 +76,8 @@ pub fn build(groups: [Group]) -> List<Text> {
     + for_underflow(keypad, groups)
     + for_display(keypad, groups[0].top.display.width)
     + for_adder(keypad, groups[0].top.arithmetic.digits)
+    + for_multiplier(keypad, groups[0].top.arithmetic.digits)
+    + for_divider
 }
 
 // These are asked even if all candidates agree on them, to catch a device that's outside the
@@ -75,26 +85,50 @@ pub fn build(groups: [Group]) -> List<Text> {
 pub fn final_checks(groups: [Group]) -> List<Text> {
   keypad = shared_keypad(groups) else return []
   unit = groups[0].top.arithmetic
-  [
-    "(10/7*(11/13) - 2/9)*819 - 808",
-    "{keypad.number(1, keypad.safe_place)}*5/7",
-    for_outside_ties(keypad, unit),
-  ] + for_edges(keypad, unit)
+  ["(10/7*(11/13) - 2/9)*819 - 808", "{keypad.number(1, keypad.safe_place)}*5/7"]
+    + for_outside_ties(keypad, unit)
+    + for_edges(keypad, unit)
 }
 
 // No candidate rounds to nearest with ties toward minus infinity or to an odd digit. Those rules
 // agree on a tie whose lower neighbor is odd, so this asks about one that the candidate takes up.
-fn for_outside_ties(keypad: Keypad, unit: Arithmetic) -> Text {
-  half = unit.base.radix / 2
-  step = keypad.number(1, 1 - unit.digits)
-  match unit.rounding {
-    :half_up | :half_even | :half_ceiling | :ceiling => carrying_sum(keypad, unit.digits, 3 * half)
-    :half_down | :chop => carrying_sum(keypad, unit.digits, -half)
-    // These two take no such tie up, but they round a square away from its nearest neighbor.
-    :to_odd => "(1 + {step})*(1 + {step}) - 1"
-    :floor => "(-1 - {step})*(1 + {step}) + 1"
+fn for_outside_ties(keypad: Keypad, unit: Arithmetic) -> List<Text> {
+  if is_like_outside_adder(unit) { return for_outside_twins(keypad, unit.digits) }
+
+  radix = unit.base.radix
+  (multiple, span) = match unit.rounding {
+    :half_up | :half_even | :half_ceiling | :ceiling => (3 * radix / 2, radix)
+    :half_down | :chop => (-radix / 2, radix)
+    // These two take no such tie up, but they round a sum away from its nearest neighbor.
+    :to_odd => (1, span_without_tie(unit.base))
+    :floor => (-1, span_without_tie(unit.base))
   }
+
+  [carrying_sum(keypad, unit.digits, multiple, span)]
 }
+
+// An adder that only ever rounds ties can't show which neighbor it would take otherwise.
+fn is_like_outside_adder(unit: Arithmetic) -> Bool {
+  unit.base is :binary and unit.guard is :no_digits and unit.rounding is :floor | :to_odd
+}
+
+// Two sums rule out a guard digit and the other rule for ties. Then a product and a quotient show
+// whether anything else goes to nearest.
+fn for_outside_twins(keypad: Keypad, bits: Int) -> List<Text> {
+  lift = keypad.lift(bits)
+  one = keypad.number(1, lift)
+  fifths = fifths_past_half(bits)
+  [
+    "-{one} - {keypad.number(1, lift - bits)} + {one}",
+    carrying_sum(keypad, bits, 1, 2),
+    long_product(keypad, bits, 1),
+    "({40 + fifths}/5 - 8)*5 - {fifths}",
+  ]
+}
+
+// With this many bits, 8 and so many fifths is 3/5 of the way from an odd last bit to the next. So
+// it goes up to its nearest neighbor, but down by chop, floor and to-odd.
+fn fifths_past_half(bits: Int) -> Int { [3, 4, 2, 1][bits % 4] }
 
 // A candidate at an edge of the family has no rival just beyond it, so nothing else tells it from a
 // device that has fewer digits, a shorter or longer range, or more than three guard digits.
@@ -148,7 +182,9 @@ fn for_underflow(keypad: Keypad, groups: [Group]) -> List<Text> {
   deepest = groups.map(group => smallest_place(group.member(group.lowest), keypad.base)).min()
   choices = safe - (deepest else panic("there's a candidate")) + 1
   smallest = keypad.number(1, safe)
-  var questions: List<Text> = ["{smallest}*5/3", "{smallest}*4/3"]
+
+  // In base 2, a quotient can only be a tie if it underflows, as the last of these does.
+  var questions: List<Text> = ["{smallest}*5/3", "{smallest}*4/3", "{smallest}/2"]
   for place in quarters(safe, choices) {
     product = keypad.number(1, max(place, max_factors * safe))
     questions.extend([product, "{product}/3"])
@@ -230,19 +266,25 @@ fn for_adder(keypad: Keypad, digits: Int) -> List<Text> {
     questions.push("{one} - {terms.join(" - ")} - {one}")
   }
 
-  // The last three are ties. It takes both parities and both signs to tell their rules apart.
-  half = keypad.base.radix / 2
-  questions + [1, half, 3 * half, -half].map(multiple => carrying_sum(keypad, digits, multiple))
+  span = span_without_tie(keypad.base)
+  questions.extend([1, span - 1].map(multiple => carrying_sum(keypad, digits, multiple, span)))
+
+  // These are ties. It takes both parities and both signs to tell their rules apart.
+  radix = keypad.base.radix
+  questions + [1, 3, -1].map(halves => carrying_sum(keypad, digits, halves * radix / 2, radix))
 }
 
+// One bit that's pushed out is always a tie, so base 2 has to push out two, and needs a guard
+// digit.
+fn span_without_tie(base: Base) -> Int { max(base.radix, 4) }
+
 // A carry pushes a digit out, which has to be rounded even with no guard digits. The sum is past a
-// power of the base by `multiple` in that digit's place, and has the multiple's sign.
-fn carrying_sum(keypad: Keypad, digits: Int, multiple: Int) -> Text {
+// power of the base by multiple / span of its last digit, and has the multiple's sign.
+fn carrying_sum(keypad: Keypad, digits: Int, multiple: Int, span: Int) -> Text {
   lift = keypad.lift(digits)
-  radix = keypad.base.radix
   one = keypad.number(1, lift)
   small = keypad.number(multiple.abs(), lift + 1 - digits)
-  (almost, carried) = (keypad.number(radix - 1, lift), keypad.number(radix, lift))
+  (almost, carried) = (keypad.number(span - 1, lift), keypad.number(span, lift))
   if multiple < 0 {
     "-{one} - {small} - {almost} + {carried}"
   } else {
@@ -258,4 +300,17 @@ fn small_terms(keypad: Keypad, last: Int) -> List<List<Text>> {
   over_half = specks.map(speck => "({half} + {speck})")
   singles = specks + over_half + [half, keypad.number(3 * keypad.base.radix / 2, last - 1)]
   singles.map(term => [term]) + [specks, over_half, copy over_half[1..]]
+}
+
+// The first tells most roundings from both chop and no-guard. Then come a tie, less than a half, an
+// even last digit and a negative product.
+fn for_multiplier(keypad: Keypad, digits: Int) -> List<Text> {
+  [1, 2, 3, 5, -1].map(multiple => long_product(keypad, digits, multiple))
+}
+
+// The product is past 7/4 by 7/4 of `multiple` in its last place, and has the multiple's sign. It
+// has a leading zero, so no-guard loses that place. Nothing else is rounded, in any base.
+fn long_product(keypad: Keypad, digits: Int, multiple: Int) -> Text {
+  small = keypad.number(multiple.abs(), 1 - digits)
+  if multiple < 0 { "7/4*(-1 - {small}) + 7/4" } else { "7/4*(1 + {small}) - 7/4" }
 }

@@ -1,3 +1,4 @@
+import ./arithmetic { Underflow }
 import ./calculation { Calculation }
 import ./display { Reading }
 import ./digits { Rounding }
@@ -22,11 +23,20 @@ test "the questions for any base tell every binary candidate from every decimal 
   expect classes.size == 0
 }
 
-// Every arithmetic in the base that has this rounding, with its shortest range.
+// Every arithmetic in the base that has this rounding for everything, with its shortest range.
 fn shortest_ranges(base: Base, rounding: Rounding) -> List<Machine> {
   family.in_base(base, 3).map(group => group.top).filter(device => {
-    device.arithmetic.rounding == rounding and device.display.shortening is :half_up
+    device == with_rounding(device, rounding) and device.display.shortening is :half_up
   })
+}
+
+// For each precision, every arithmetic that has this kind of underflow, with its shortest range.
+fn shortest_by_precision(base: Base, underflow: Underflow) -> List<List<Machine>> {
+  devices = family.in_base(base, 3).map(group => group.top).filter(device => {
+    device.arithmetic.underflow == underflow and device.display.shortening is :half_up
+  })
+
+  devices.group_by(device => device.arithmetic.digits).values()
 }
 
 fn alone(device: Machine) -> Group {
@@ -48,23 +58,94 @@ test "the questions tell every two roundings apart, at every precision and with 
   }
 }
 
-// What a device would show whose ties go toward minus infinity, or to an odd digit, for a question
-// in which just one step is rounded. On a tie, those are the rules of floor and of to-odd.
-fn outside_answers(device: Machine, question: Calculation) -> List<Reading> {
-  ways: List<Rounding> = [:half_up, :half_down, :floor, :to_odd]
-  answers = ways.map(rounding => with_rounding(device, rounding).answer(question))
-  is_tie = answers[0] != answers[1]
-  copy if is_tie { answers[2..] } else { answers[..1] }
+// In base 2, an adder with no guard digits only ever rounds a tie. But a quotient that's in range
+// is never one. This names each rounding by what can be seen of it.
+fn visible_roundings(unit: Arithmetic) -> List<Text> {
+  var words: List<Text> = [
+    unit.rounding.word,
+    unit.product_rounding.text(),
+    unit.quotient_rounding.word,
+  ]
+  if unit.base is :binary and unit.guard is :no_digits {
+    words[0] = words[0].replace("half-down", "chop").replace("half-ceiling", "ceiling")
+    if unit.underflow is not :gradual { words[2] = words[2].replace("half-down", "half-up") }
+  }
+
+  words
 }
 
-test "every candidate has a check that the two rules for ties outside the family fail" {
+fn are_mixed(devices: [Machine]) -> Bool {
+  first = visible_roundings(devices[0].arithmetic)
+  devices.any(device => visible_roundings(device.arithmetic) != first)
+}
+
+// Rules 7 and 8 in NOTES.md.
+test "the questions tell every two mixtures apart, at every precision and with any guards" (
+  base: Base,
+  underflow: Underflow,
+) {
   set_time_limit(120s)
-  base = each(Base.all)
-  for device in Rounding.all.flat_map(rounding => shortest_ranges(base, rounding)) {
-    keypad = shared_keypad([alone(device)]) else panic("there's one base")
-    check = parsed(for_outside_ties(keypad, device.arithmetic))
-    expect final_checks([alone(device)]).has(check.text)
-      and holds_every_number(alone(device), check)
-    expect not outside_answers(device, check).has(device.answer(check))
+  for peers in shortest_by_precision(base, underflow) {
+    var alike: List<List<Machine>> = [copy peers]
+    for text in build(peers.map(alone)) {
+      question = parsed(text)
+      alike = alike
+        .flat_map(class => class.group_by(other => other.answer(question)).values())
+        .filter(class => are_mixed(class))
+    }
+
+    expect alike == []
+  }
+}
+
+// The same device, with this rounding wherever it has its sums'.
+fn Machine.with_sums(self, rounding: Rounding) -> Machine {
+  var unit = @arithmetic
+  if unit.product_rounding == :from_exact(unit.rounding) {
+    unit.product_rounding = :from_exact(rounding)
+  }
+
+  if unit.quotient_rounding == unit.rounding { unit.quotient_rounding = rounding }
+  if unit.key_rounding == unit.rounding { unit.key_rounding = rounding }
+  Machine { ..self, arithmetic: Arithmetic { ..unit, rounding } }
+}
+
+// What a half-up device would show if it took ties as floor or to-odd does, for a question in which
+// just one step is rounded.
+fn outside_answer(device: Machine, ties: Rounding, question: Calculation) -> Reading {
+  is_tie = device.answer(question) != device.with_sums(:half_down).answer(question)
+  if is_tie { device.with_sums(ties).answer(question) } else { device.answer(question) }
+}
+
+// The others only ever round a tie, so they're the candidates floor and to-odd by another name.
+fn shows_nearest(unit: Arithmetic) -> Bool {
+  unit.base is not :binary
+    or unit.guard is not :no_digits
+    or unit.product_rounding == :from_exact(unit.rounding)
+    or unit.quotient_rounding == unit.rounding
+}
+
+test "every candidate has a check that the two rules for ties outside the family fail" (
+  base: Base,
+  underflow: Underflow,
+) {
+  set_time_limit(120s)
+  for peers in shortest_by_precision(base, underflow) {
+    outside = peers.filter(
+      device => device.arithmetic.rounding is :half_up and shows_nearest(device.arithmetic)
+    )
+    keypad = shared_keypad([alone(peers[0])]) else panic("there's one base")
+    for texts, devices in peers.group_by(device => for_outside_ties(keypad, device.arithmetic)) {
+      checks = texts.map(text => parsed(text))
+      expect checks.all(check => holds_every_number(alone(peers[0]), check))
+      failing = Set.of([Rounding.floor, Rounding.to_odd].flat_map(ties => {
+        outside.map(device => checks.map(check => outside_answer(device, ties, check)))
+      }))
+
+      for device in devices {
+        expect Set.of(final_checks([alone(device)])).has_all(Set.of(texts))
+        expect not failing.has(checks.map(check => device.answer(check)))
+      }
+    }
   }
 }

@@ -29,7 +29,7 @@ for name in ["add", "sub", "mul", "truediv", "pow", "neg"]:
 
 def identify(device, width, expected):
     code, report, answers = converse(device, width)
-    assert code == 0 and "One candidate is left" in report and len(answers) <= 20, report
+    assert code == 0 and "One candidate is left" in report and len(answers) <= 26, report
     command = re.search(r"whatfloat (imitate .*)", report)[1]
     assert command == f"imitate {expected}", report
 
