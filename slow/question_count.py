@@ -1,5 +1,5 @@
 #!/usr/bin/env python3
-"""Each question is keyed in by hand, so drawn devices may take at most 17.5 on average.
+"""Each question is keyed in by hand, so drawn devices may take at most 22.5 on average.
 
 This takes minutes. Run it with the built program's path in PROGRAM.
 """
@@ -10,7 +10,7 @@ import subprocess
 import sys
 
 sys.path.append(str(pathlib.Path(__file__).parent.parent / "test"))
-from model import DIGITS, ROUNDINGS
+from model import DIGITS, ROUNDINGS, mixtures
 
 rng = random.Random(1)
 
@@ -21,11 +21,13 @@ def draw_machine():
     digits = rng.randint(*DIGITS[base])
     underflow = rng.choice(["flush", "gradual", "error"])
     shortest = 0 if underflow == "gradual" else 1 - digits
+    rounding = rng.choice(ROUNDINGS)
     return {
         "base": base,
         "digits": digits,
         "guard": rng.choice([0, 1, 2, 3, "exact"]),
-        "rounding": rng.choice(ROUNDINGS),
+        "rounding": rounding,
+        **rng.choice(mixtures(base, rounding)),
         "underflow": underflow,
         "min-exponent": rng.choice([shortest, shortest - 9, rng.randint(-1100, shortest), -1100]),
         "display": rng.randint(3, 30),
@@ -41,4 +43,4 @@ def count_questions(m):
 counts = [count_questions(draw_machine()) for _ in range(600)]
 average = sum(counts) / len(counts)
 print(f"{average:.2f} questions on average, and {max(counts)} at most")
-assert average <= 17.5
+assert average <= 22.5

@@ -60,27 +60,41 @@ fn choices_beside(sums: Rounding) -> List<Rounding> {
   [sums, if sums is :chop { :half_up } else { :chop }]
 }
 
+// A keyed number has no sign yet, so floor already chops it.
+fn key_choices(base: Base, sums: Rounding) -> List<Rounding> {
+  if base.is_decimal() or sums is :floor { [sums] } else { choices_beside(sums) }
+}
+
+// The choices for products, quotients and keyed numbers. What a calculation is least likely to need
+// varies fastest, so that `tally` can share the work.
+fn mixtures(base: Base, sums: Rounding) -> List<(ProductRounding, Rounding, Rounding)> {
+  products = choices_beside(sums).map(choice => ProductRounding.from_exact(choice)) + [:no_guard]
+  var found = List<(ProductRounding, Rounding, Rounding)>()
+  for product in products {
+    for quotient in choices_beside(sums) {
+      for key in key_choices(base, sums) { found.push((product, quotient, key)) }
+    }
+  }
+
+  found
+}
+
 fn add_variants(edit groups: List<Group>, base: Base, digits: Int, width: Width) {
   for guard in Guard.all {
     for rounding in Rounding.all {
-      choices = choices_beside(rounding)
-      product_choices = choices.map(choice => ProductRounding.from_exact(choice)) + [:no_guard]
       for underflow in Underflow.all {
-        // What a calculation is least likely to need varies fastest, so that `tally` can share it.
-        for product_rounding in product_choices {
-          for quotient_rounding in choices {
-            add_displays(edit groups, width, Arithmetic {
-              base,
-              digits,
-              guard,
-              rounding,
-              product_rounding,
-              quotient_rounding,
-              key_rounding: rounding,
-              underflow,
-              min_exponent: highest_min_exponent(digits, underflow),
-            })
-          }
+        for (product_rounding, quotient_rounding, key_rounding) in mixtures(base, rounding) {
+          add_displays(edit groups, width, Arithmetic {
+            base,
+            digits,
+            guard,
+            rounding,
+            product_rounding,
+            quotient_rounding,
+            key_rounding,
+            underflow,
+            min_exponent: highest_min_exponent(digits, underflow),
+          })
         }
       }
     }

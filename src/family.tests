@@ -40,13 +40,20 @@ test "the family has each machine that README.md promises, once" (
   if mixture % 3 == 1 { promised.arithmetic.product_rounding = :from_exact(second) }
   if mixture % 3 == 2 { promised.arithmetic.product_rounding = :no_guard }
   if mixture % 2 == 1 { promised.arithmetic.quotient_rounding = second }
+  if mixture % 4 >= 2
+      and device.arithmetic.base is not :decimal | :centesimal
+      and sums is not :floor {
+    promised.arithmetic.key_rounding = second
+  }
+
   if not promised.hides_digits() { promised.display.shortening = :half_up }
   expect whole(device.display.width).count(group => has_machine([group], promised)) == 1
 }
 
 test "the family's size" {
-  // Six bases have 131 precisions, and a display of ten shows every digit of 12 of them.
-  expect whole(10).size == (131 * 3 - 12 * 2) * 5 * 8 * 3 * 3 * 2
+  // Six bases have 131 precisions, and a display of ten shows every digit of 12 of them. The 107
+  // that aren't decimal have a second choice for keyed numbers, with seven of the roundings.
+  expect whole(10).size == ((131 * 3 - 12 * 2) * 8 + 107 * 3 * 7) * 5 * 3 * 3 * 2
 
   // The 16 decimal precisions have 1,101 ranges each. Without gradual underflow, p digits lose
   // p - 1.

@@ -35,8 +35,8 @@ test "the roundings are listed in the order that README.md gives them" {
 
 test "the other roundings are listed with the sums' own first" {
   (sums, cells) = each(
-    (Rounding.chop, "chop chop,half-up,no-guard chop,half-up chop"),
-    (Rounding.to_odd, "to-odd to-odd,chop,no-guard to-odd,chop to-odd"),
+    (Rounding.chop, "chop chop,half-up,no-guard chop,half-up chop,half-up"),
+    (Rounding.to_odd, "to-odd to-odd,chop,no-guard to-odd,chop to-odd,chop"),
     (Rounding.floor, "floor floor,chop,no-guard floor,chop floor"),
   )
   table = format(near(double).filter(group => group.top.arithmetic.rounding == sums))

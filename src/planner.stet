@@ -3,6 +3,7 @@ import parallel
 import ./calculation { Calculation }
 import ./evidence { Evidence }
 import ./family { Group }
+import ./machine { Machine }
 import ./questions
 
 pub type Purpose = divide | check
@@ -33,7 +34,13 @@ fn pairs_left(groups: [Group], question: Calculation) -> Int {
 
 // Returns the question that leaves the fewest candidates on average, or none if none divides them.
 fn best_division(groups: [Group], skipped: [Text]) -> Calculation? {
-  choices = pool(questions.build(groups), skipped)
+  if best_divider(groups, pool(questions.build(groups), skipped)) is some(best) { return best }
+
+  // Keyed numbers come last, so that a device that converts them strangely misleads nothing else.
+  best_divider(groups, pool(questions.for_keyed_numbers(groups), skipped))
+}
+
+fn best_divider(groups: [Group], choices: [Calculation]) -> Calculation? {
   scores = parallel.map(choices, question => pairs_left(groups, question))
   undivided = family.count(groups).pow(2)
   choices[try first_lowest(scores, undivided)]
@@ -58,6 +65,14 @@ fn best_check(evidence: Evidence, skipped: [Text], volunteered: [Text]) -> Calcu
   // A repeat always rules out its own rivals, but a new question is preferred if it does as well.
   choices = pool(questions.build(evidence.survivors), skipped + asked) + repeats
   rivals = evidence.entries.flat_map(entry => entry.rivals)
+  if best_against(rivals, survivor, choices) is some(check) { return check }
+
+  keyed = pool(questions.for_keyed_numbers(evidence.survivors), skipped)
+  best_against(rivals, survivor, keyed.sorted_by(check => asked.has(check.text)))
+}
+
+// Returns the choice on which the fewest rivals agree with the survivor, unless they all always do.
+fn best_against(rivals: [Group], survivor: Machine, choices: [Calculation]) -> Calculation? {
   scores =
     parallel.map(choices, check => family.tally(rivals, check).get(survivor.answer(check)) else 0)
   choices[try first_lowest(scores, family.count(rivals))]

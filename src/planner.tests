@@ -13,6 +13,7 @@ fn interrogate(device: Machine, take candidates: List<Group>) -> List<Group> {
   var groups = candidates, asked = 0
   while best_division(groups, []) is some(question) {
     expect groups.all(group => holds_every_number(group, question))
+      or questions.for_keyed_numbers(groups).has(question.text)
     before = family.count(groups)
     groups = family.sift(groups, Answer {
       calculation: question,

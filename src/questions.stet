@@ -1,6 +1,7 @@
-// Builds the calculations that are worth asking. Every number in one is held exactly by every
-// remaining candidate, so it doesn't matter how the device converts what's keyed in. Most end by
-// subtracting what the result would be without rounding, which brings hidden digits into view.
+// Builds the calculations that are worth asking. Apart from those for keyed numbers, every number
+// in one is held exactly by every remaining candidate, so it doesn't matter how the device converts
+// what's keyed in. Most end by subtracting what the result would be without rounding, which brings
+// hidden digits into view.
 import ./arithmetic { Arithmetic, is_precision, lowest_min_exponent, max_small_integer }
 import ./digits { Base }
 import ./display { Width, format_decimal }
@@ -69,16 +70,27 @@ fn Keypad.number(self, multiple: Int, place: Int) -> Text {
 // Where small numbers might underflow, a whole sum is moved up by this many places.
 fn Keypad.lift(self, digits: Int) -> Int { max(@safe_place + digits + guard_depth, 0) }
 
+// Every question but those for keyed numbers.
 pub fn build(groups: [Group]) -> List<Text> {
   keypad = shared_keypad(groups) else return for_any_base
+  keyed = for_keyed_numbers(groups)
   for_any_base
-    + final_checks(groups)
+    + final_checks(groups).filter(check => not keyed.has(check))
     + for_underflow(keypad, groups)
     + for_display(keypad, groups[0].top.display.width)
     + for_adder(keypad, groups[0].top.arithmetic.digits)
     + for_multiplier(keypad, groups[0].top.arithmetic.digits)
     + for_divider
 }
+
+// At any precision, these lose 1/5, 2/5, 3/5 and 4/5 of the last digit, in some order.
+pub fn for_keyed_numbers(groups: [Group]) -> List<Text> {
+  if groups.any(group => group.top.arithmetic.base.is_decimal()) { return [] }
+  [1, 2, 3, 4].map(keyed_fifths)
+}
+
+// Shows the error in keying 8 and so many fifths. Enough digits cancel that every step is exact.
+fn keyed_fifths(fifths: Int) -> Text { "(8.{2 * fifths} - 8)*5 - {fifths}" }
 
 // These are asked even if all candidates agree on them, to catch a device that's outside the
 // family. The first mixes operations on long numbers, and the second is just below the range.
@@ -112,8 +124,8 @@ fn is_like_outside_adder(unit: Arithmetic) -> Bool {
   unit.base is :binary and unit.guard is :no_digits and unit.rounding is :floor | :to_odd
 }
 
-// Two sums rule out a guard digit and the other rule for ties. Then a product and a quotient show
-// whether anything else goes to nearest.
+// Two sums rule out a guard digit and the other rule for ties. Then a product, a quotient and a
+// keyed number show whether anything else goes to nearest.
 fn for_outside_twins(keypad: Keypad, bits: Int) -> List<Text> {
   lift = keypad.lift(bits)
   one = keypad.number(1, lift)
@@ -123,6 +135,7 @@ fn for_outside_twins(keypad: Keypad, bits: Int) -> List<Text> {
     carrying_sum(keypad, bits, 1, 2),
     long_product(keypad, bits, 1),
     "({40 + fifths}/5 - 8)*5 - {fifths}",
+    keyed_fifths(fifths),
   ]
 }
 

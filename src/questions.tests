@@ -59,16 +59,19 @@ test "the questions tell every two roundings apart, at every precision and with 
 }
 
 // In base 2, an adder with no guard digits only ever rounds a tie. But a quotient that's in range
-// is never one. This names each rounding by what can be seen of it.
+// is never one, and nor is a keyed number of three digits. This names each rounding by what can be
+// seen of it.
 fn visible_roundings(unit: Arithmetic) -> List<Text> {
   var words: List<Text> = [
     unit.rounding.word,
     unit.product_rounding.text(),
     unit.quotient_rounding.word,
+    unit.key_rounding.word,
   ]
   if unit.base is :binary and unit.guard is :no_digits {
     words[0] = words[0].replace("half-down", "chop").replace("half-ceiling", "ceiling")
     if unit.underflow is not :gradual { words[2] = words[2].replace("half-down", "half-up") }
+    words[3] = words[3].replace("half-down", "half-up")
   }
 
   words
@@ -87,7 +90,7 @@ test "the questions tell every two mixtures apart, at every precision and with a
   set_time_limit(120s)
   for peers in shortest_by_precision(base, underflow) {
     var alike: List<List<Machine>> = [copy peers]
-    for text in build(peers.map(alone)) {
+    for text in build(peers.map(alone)) + for_keyed_numbers(peers.map(alone)) {
       question = parsed(text)
       alike = alike
         .flat_map(class => class.group_by(other => other.answer(question)).values())
@@ -123,6 +126,7 @@ fn shows_nearest(unit: Arithmetic) -> Bool {
     or unit.guard is not :no_digits
     or unit.product_rounding == :from_exact(unit.rounding)
     or unit.quotient_rounding == unit.rounding
+    or unit.key_rounding == unit.rounding
 }
 
 test "every candidate has a check that the two rules for ties outside the family fail" (
@@ -135,9 +139,12 @@ test "every candidate has a check that the two rules for ties outside the family
       device => device.arithmetic.rounding is :half_up and shows_nearest(device.arithmetic)
     )
     keypad = shared_keypad([alone(peers[0])]) else panic("there's one base")
+    keyed = for_keyed_numbers([alone(peers[0])])
     for texts, devices in peers.group_by(device => for_outside_ties(keypad, device.arithmetic)) {
       checks = texts.map(text => parsed(text))
-      expect checks.all(check => holds_every_number(alone(peers[0]), check))
+      expect checks.all(
+        check => holds_every_number(alone(peers[0]), check) or keyed.has(check.text)
+      )
       failing = Set.of([Rounding.floor, Rounding.to_odd].flat_map(ties => {
         outside.map(device => checks.map(check => outside_answer(device, ties, check)))
       }))

@@ -4,11 +4,13 @@ import ./display { Misread, Width, parse_reading }
 import ./evidence { Evidence }
 import ./family { Answer, Group }
 import ./planner { Question }
+import ./questions
 import ./report
 
 pub const instructions = """
   Do each calculation on the device, with * and / before + and -, and otherwise from left to right.
   Build a power such as 2^-24 exactly, by halving and squaring, and not with a power key.
+  A few questions may test how a number such as 8.2 is converted. Skipping one skips them all.
   Type what the display shows in scientific mode, such as -3e-9, or one of these:
 
     error                  the device showed an error
@@ -40,6 +42,10 @@ fn Session.plan(edit self) {
   @question = planner.next_question(@evidence, @skipped, @volunteered)
 }
 
+fn Session.is_on_keyed_numbers(self, question: Question) -> Bool {
+  questions.for_keyed_numbers(@evidence.survivors).has(question.calculation.text)
+}
+
 pub fn Session.prompt(self) -> Text {
   if @ending() is :contradicted {
     return "\nTake back a wrong answer with `drop N`, or type `done`: "
@@ -51,7 +57,8 @@ pub fn Session.prompt(self) -> Text {
     :check => "to check the answers so far"
   }
 
-  "\nQuestion {@evidence.next_number}, {purpose}:\n  {question.calculation.text} = "
+  topic = if @is_on_keyed_numbers(question) { ", with keyed numbers" } else { "" }
+  "\nQuestion {@evidence.next_number}, {purpose}{topic}:\n  {question.calculation.text} = "
 }
 
 // Returns whole lines, or nothing. A line that's refused changes nothing.
@@ -84,7 +91,12 @@ fn Session.obey(edit self, line: Str) -> Text {
 
   question = @question else return @calculate(line)
   if line == "skip" {
-    @skipped.push(question.calculation.text)
+    if @is_on_keyed_numbers(question) {
+      @skipped.extend(questions.for_keyed_numbers(@evidence.survivors))
+    } else {
+      @skipped.push(question.calculation.text)
+    }
+
     return @move_on()
   }
 

@@ -14,6 +14,8 @@ fn Session.calculation(self) -> Calculation {
   (@question else panic("a question is open")).calculation
 }
 
+fn Session.says_keyed(self) -> Bool { @prompt().contains("keyed numbers") }
+
 // Answers truthfully until the questions run out, and returns the last reply.
 fn Session.answer_all(edit self, device: Machine) -> Text {
   var reply = ""
@@ -215,6 +217,7 @@ test "no device passes for a candidate with a longer range" (seed: Int, is_error
 data User {
   device: Machine,
   skipped: List<Text> = [],
+  has_skipped_keyed: Bool = false,
   volunteered: List<Text> = [],
   // The numbers of the answers that were mistyped.
   slips: List<Int> = [],
@@ -235,12 +238,26 @@ fn User.judge(self, session: Session) {
   text = question.calculation.text
   survivors = session.evidence.survivors
   expect not @skipped.has(text)
-  expect @volunteered.has(text)
-    or survivors.all(group => holds_every_number(group, question.calculation))
+  if session.says_keyed() {
+    expect not @has_skipped_keyed
+      and not survivors.any(group => group.top.arithmetic.base.is_decimal())
+    expect text.split_in(ascii_set("+-*/() ")).all(number => {
+      digits = number.replace(".", "")
+      digits.size <= 3 and digits.bytes.all(digit => digit.is_digit())
+    })
+  } else {
+    expect @volunteered.has(text)
+      or survivors.all(group => holds_every_number(group, question.calculation))
+  }
 
-  built = questions.build(survivors).filter(other => not @skipped.has(other))
-  ranks = built.map(other => (total_left(survivors, other), other.size))
+  var built = questions.build(survivors).filter(other => not @skipped.has(other))
+  var ranks = built.map(other => (total_left(survivors, other), other.size))
   undivided = family.count(survivors).pow(2)
+  if ranks.all(rank => rank.0 == undivided) and not @has_skipped_keyed {
+    built = questions.for_keyed_numbers(survivors)
+    ranks = built.map(other => (total_left(survivors, other), other.size))
+  }
+
   match question.purpose {
     :divide => {
       rank = (total_left(survivors, text), text.size)
@@ -279,6 +296,7 @@ fn User.act(edit self, edit session: Session, action: Action, edit rng: random.R
     }
     :skip => {
       @skipped.push(calculation.text)
+      if session.says_keyed() { @has_skipped_keyed = true }
       _ = session.reply("skip")
     }
     :volunteer => {
@@ -355,4 +373,74 @@ test "an answer that a report shows can be pasted back" {
   var resumed = start(hp)
   expect resumed.reply("  1e9999*10 = 1e10000") == ""
   expect resumed.evidence.survivors == session.evidence.survivors
+}
+
+const single = "--base 2 --digits 24 --guard exact --rounding half-even"
+const single_range = "--underflow flush --min-exponent -126 --display 9"
+
+// Answers truly, as far as the first question on keyed numbers.
+fn start_at_keyed_numbers(device: Machine) -> Session {
+  var session = start(device)
+  while not session.says_keyed() {
+    _ = session.reply(device.answer(session.calculation()).text())
+  }
+
+  session
+}
+
+test "chopped keyed numbers are found" {
+  options = "{single} --key-rounding chop {single_range}"
+  var session = start_at_keyed_numbers(described(options))
+  expect session.prompt().contains(", to divide 2 candidates, with keyed numbers:\n")
+  ending = session.answer_all(described(options))
+  expect ending.contains("One candidate is left") and ending.ends_with("imitate {options}\n")
+}
+
+test "a slip that would change only the keyed numbers is noticed" {
+  devices = ["", "--key-rounding chop"].map(option => described("{single} {option} {single_range}"))
+  (device, other) = each((devices[0], devices[1]), (devices[1], devices[0]))
+  var session = start_at_keyed_numbers(device)
+  session.expect_to_notice(device, other.answer(session.calculation()).text())
+}
+
+test "a device that converts strangely gets an imitation, after one skip" {
+  device = described("{single} {single_range}")
+  var session = start_at_keyed_numbers(device)
+  number = session.evidence.next_number
+  expect session.reply("3e-5").contains("contradictory")
+  expect session.reply("drop {number}") == "" and session.says_keyed()
+
+  var ending = session.reply("skip")
+  while session.question is some(question) {
+    expect not session.says_keyed()
+    ending = session.reply(device.answer(question.calculation).text())
+  }
+
+  expect ending.starts_with("\n2 candidates are left") and ending.contains(" half-even,chop ")
+  expect ending.ends_with("imitate {single} {single_range}\n")
+    and not ending.contains("Nothing has checked")
+}
+
+test "skipping a check of keyed numbers leaves their answer unchecked" {
+  device = described("{single} --key-rounding chop {single_range}")
+  var session = start_at_keyed_numbers(device), skips = 0
+  (number, first) = (session.evidence.next_number, session.calculation())
+  var ending = session.reply(device.answer(first).text())
+  while session.question is some(question) {
+    if session.says_keyed() { skips += 1 }
+    ending = session.reply(
+      if session.says_keyed() { "skip" } else { device.answer(question.calculation).text() }
+    )
+  }
+
+  expect skips == 1 and ending.contains("One candidate is left")
+  expect ending.contains("may be hidden:\n\n  {number}. {first.text} = ")
+}
+
+test "keyed numbers wait until no decimal candidate is left" {
+  device = Machine { ..double, display: hp.display }
+  var chopping = device
+  chopping.arithmetic.key_rounding = :chop
+  var session = Session.new([device, chopping, hp].map(top => Group { top, lowest: -1100 }), 10)
+  expect session.skip_all().all(text => not text.contains("."))
 }

@@ -12,6 +12,15 @@ OPERATORS = {ast.Add: operator.add, ast.Sub: operator.sub, ast.Mult: operator.mu
              ast.Div: operator.truediv}
 
 
+def mixtures(base, sums):
+    """The family's choices for products, quotients and keyed numbers."""
+    both = [sums, "half-up" if sums == "chop" else "chop"]
+    return [{"product-rounding": product, "quotient-rounding": quotient, "key-rounding": key}
+            for product in both + ["no-guard"]
+            for quotient in both
+            for key in ([sums] if base in (10, 100) or sums == "floor" else both)]
+
+
 def leading_place(x, base):
     place = int((math.log(abs(x.numerator)) - math.log(x.denominator)) / math.log(base)) + 2
     while Fraction(base) ** place > abs(x):
