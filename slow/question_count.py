@@ -1,5 +1,6 @@
 #!/usr/bin/env python3
 """Each question is keyed in by hand, so drawn devices may take at most 22.5 on average.
+None may keep the user waiting for over two seconds.
 
 This takes minutes. Run it with the built program's path in PROGRAM.
 """
@@ -8,6 +9,7 @@ import pathlib
 import random
 import subprocess
 import sys
+import time
 
 sys.path.append(str(pathlib.Path(__file__).parent.parent / "test"))
 from model import DIGITS, ROUNDINGS, mixtures
@@ -35,12 +37,20 @@ def draw_machine():
     }
 
 
-def count_questions(m):
+def simulate(m):
+    """Returns the number of questions, and the longest wait for a line in seconds."""
     command = [os.environ["PROGRAM"], "simulate"] + [f"--{name}={value}" for name, value in m.items()]
-    return subprocess.run(command, text=True, capture_output=True, check=True).stdout.count("\nQuestion ")
+    count, times = 0, [time.monotonic()]
+    with subprocess.Popen(command, text=True, stdout=subprocess.PIPE) as program:
+        for line in program.stdout:
+            count += line.startswith("Question ")
+            times.append(time.monotonic())
+    assert program.returncode == 0, m
+    return count, max(later - earlier for earlier, later in zip(times, times[1:]))
 
 
-counts = [count_questions(draw_machine()) for _ in range(600)]
+counts, waits = zip(*(simulate(draw_machine()) for _ in range(600)))
 average = sum(counts) / len(counts)
 print(f"{average:.2f} questions on average, and {max(counts)} at most")
-assert average <= 22.5
+print(f"The longest wait was {max(waits):.2f} s")
+assert average <= 22.5 and max(waits) <= 2

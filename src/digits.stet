@@ -159,9 +159,11 @@ pub fn Unrounded.trailing_place(self, base: Base) -> Int {
   require @digits != 0
 
   var place = @exponent, rest = @digits
-  while rest % base.radix == 0 {
-    rest /= base.radix
-    place += 1
+  for stride in [8, 1] {
+    while rest % base.power(stride) == 0 {
+      rest /= base.power(stride)
+      place += stride
+    }
   }
 
   place

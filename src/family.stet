@@ -7,7 +7,8 @@ import ./arithmetic {
 import ./calculation { Calculation }
 import ./digits { Base, Float, Rounding }
 import ./display { Display, Reading, Shortening, Width }
-import ./machine { Machine, evaluate, evaluates_alike, key_in }
+import ./machine { Machine, evaluate, key_in }
+import ./memo { Memo }
 
 // The machine `top`, and its like with each lower min_exponent as far as `lowest`.
 pub data Group { top: Machine, lowest: MinExponent } where lowest <= top.arithmetic.min_exponent
@@ -116,7 +117,11 @@ fn add_displays(edit groups: List<Group>, width: Width, arithmetic: Arithmetic) 
 pub data Part { group: Group, reading: Reading }
 
 // Divides the group by what its members answer, from the highest min_exponent down.
-pub fn Group.split(self, calculation: Calculation) -> List<Part> {
+pub fn Group.split(self, calculation: Calculation, edit memo: Memo) -> List<Part> {
+  proved require identical(memo.calculation, calculation)
+
+  claim identical(memo.calculation, calculation)
+
   // The parts follow on from each other, so each member is in exactly one.
   claim tiles(result, @highest(), @lowest)
 
@@ -137,15 +142,13 @@ pub fn Group.split(self, calculation: Calculation) -> List<Part> {
     invariant every part in parts { speaks_for_members(part, calculation) }
 
     top = @member(highest)
-    outcome = evaluate(top.arithmetic, program)
+    outcome = memo.evaluate(top.arithmetic, program)
     lowest = max(outcome.same_down_to, @lowest)
-    reading = top.display.show(outcome.value, top.arithmetic.base)
+    reading = memo.show(top.display, outcome.value, top.arithmetic.base)
     prove every device: Machine {
       if is_member(device, Group { top, lowest }) and device.answer(calculation) returns shown {
         shown == reading
       }
-    } by {
-      evaluates_alike(top.arithmetic, program, device.arithmetic.min_exponent)
     }
 
     if parts.last()?.reading == reading {
@@ -204,6 +207,9 @@ pub spec fn is_sifted(device: Machine, was_there: Bool, answer: Answer, sifted: 
 
 pub data Sifted { agreeing: List<Group> = [], differing: List<Group> = [] }
 
+// How many neighboring groups share a thread and a memo.
+const batch_size = 360
+
 // Separates the candidates that give this answer from those that don't.
 pub fn sift(groups: [Group], answer: Answer) -> Sifted {
   claim every device: Machine { is_sifted(device, is_among(device, groups), answer, result) }
@@ -211,11 +217,16 @@ pub fn sift(groups: [Group], answer: Answer) -> Sifted {
   // So none is repeated.
   claim total(result.agreeing) + total(result.differing) == total(groups)
 
+  batches = parallel.filled_by(groups.size.ceil_div(batch_size), at => {
+    sift_batch(groups[at * batch_size..min((at + 1) * batch_size, groups.size)], answer)
+  })
+
   var all = Sifted {}
-  for at, sifted in parallel.map(groups, group => group.sift(answer)) {
-    invariant total(all.agreeing) + total(all.differing) == total(groups[..at])
+  for at, sifted in batches {
+    invariant total(all.agreeing) + total(all.differing)
+      == total(groups[..min(at * batch_size, groups.size)])
     invariant every device: Machine {
-      is_sifted(device, is_among(device, groups[..at]), answer, all)
+      is_sifted(device, is_among(device, groups[..min(at * batch_size, groups.size)]), answer, all)
     }
 
     all.agreeing.extend(sifted.agreeing)
@@ -225,12 +236,35 @@ pub fn sift(groups: [Group], answer: Answer) -> Sifted {
   all
 }
 
-fn Group.sift(self, answer: Answer) -> Sifted {
+fn sift_batch(groups: [Group], answer: Answer) -> Sifted {
+  claim every device: Machine { is_sifted(device, is_among(device, groups), answer, result) }
+  claim total(result.agreeing) + total(result.differing) == total(groups)
+
+  var all = Sifted {}, memo = Memo.new(answer.calculation)
+  for at, group in groups {
+    invariant identical(memo.calculation, answer.calculation)
+    invariant total(all.agreeing) + total(all.differing) == total(groups[..at])
+    invariant every device: Machine {
+      is_sifted(device, is_among(device, groups[..at]), answer, all)
+    }
+
+    sifted = group.sift(answer, edit memo)
+    all.agreeing.extend(sifted.agreeing)
+    all.differing.extend(sifted.differing)
+  }
+
+  all
+}
+
+fn Group.sift(self, answer: Answer, edit memo: Memo) -> Sifted {
+  proved require identical(memo.calculation, answer.calculation)
+
+  claim identical(memo.calculation, answer.calculation)
   claim every device: Machine { is_sifted(device, is_member(device, self), answer, result) }
   claim total(result.agreeing) + total(result.differing) == @size()
 
   var sifted = Sifted {}
-  parts = @split(answer.calculation)
+  parts = @split(answer.calculation, edit memo)
   for at, part in parts {
     invariant every group in sifted.agreeing { is_like(group.top, @top) }
     invariant every group in sifted.differing { is_like(group.top, @top) }

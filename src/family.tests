@@ -1,6 +1,7 @@
 import random
 import ./samples {
-  double, draw_machine, has_machine, hp, members, parsed, pocket, system_360, with_rounding,
+  double, draw_machine, has_machine, hp, members, parsed, pocket, split_all, system_360,
+  with_rounding,
 }
 
 test "the family has each well-known machine once" {
@@ -131,11 +132,12 @@ test "any calculation divides a whole range as its members do, tried one by one"
 
 test "a product at the end of the range splits off the last candidate" {
   group = Group { top: hp, lowest: -1100 }
-  sizes = group.split(parsed("1e-550*1e-550")).map(part => (part.reading.text(), part.group.size()))
+  sizes = split_all([group], parsed("1e-550*1e-550"))
+    .map(part => (part.reading.text(), part.group.size()))
   expect sizes == [("0", 1001), ("1e-1100", 1)]
 }
 
-test "neighbors that differ in one rounding are tallied as each would be alone" (
+test "neighbors that differ in one rounding are tallied and split as each would be alone" (
   seed: Int,
   other: Machine,
 ) {
@@ -158,11 +160,13 @@ test "neighbors that differ in one rounding are tallied as each would be alone" 
     "{base.power(top.arithmetic.digits + 1) - 1} - {base}^{top.arithmetic.digits + 1}"
   below_range = "{base}^{top.arithmetic.smallest_place() - 1}"
   for text in [draw_calculation(edit rng, base, rng.below(3)), one_digit_more, below_range] {
+    question = parsed(text)
+    readings = members(groups).map(member => member.answer(question))
     var counts = Map<Reading, Int>()
-    for part in groups.flat_map(group => group.split(parsed(text))) {
-      counts.get_or_insert(part.reading, 0) += part.group.size()
-    }
-
-    expect tally(groups, parsed(text)) == counts
+    for reading in readings { counts.increment(reading) }
+    expect tally(groups, question) == counts
+    expect split_all(groups, question)
+        .flat_map(part => List.filled(part.group.size(), part.reading))
+      == readings
   }
 }

@@ -33,6 +33,13 @@ pub type Instruction = load(Unrounded) | negate | apply(Operator)
 // Converting can cost far more than calculating, and doesn't depend on min_exponent. So it's done
 // once for a whole range of candidates.
 pub fn key_in(unit: Arithmetic, calculation: Calculation) -> List<Instruction> {
+  claim result.size == calculation.steps.size
+  claim every at, instruction in result {
+    if instruction is :apply(operator) {
+      calculation.steps[at] is :apply(written) and written == operator
+    }
+  }
+
   calculation.steps.map(step => match step {
     :enter(number) => Instruction.load(
       convert_big(number.whole, number.exponent, number.base, unit.base, unit.digits)
@@ -120,24 +127,39 @@ pub fn evaluate(unit: Arithmetic, program: [Instruction]) -> Outcome {
 
 fn pop(edit stack: List<Float>) -> Float { stack.pop() else panic("the parser gives each operand") }
 
-// Carries `same_down_to_is_true` from one rounded result through a whole calculation.
-pub proof fn evaluates_alike(unit: Arithmetic, program: [Instruction], lower: MinExponent) {
-  spec other = unit.with_min_exponent(lower)
+// Whether the two differ only in min_exponent, and in how they round what the program never does.
+pub spec fn share_roundings(unit: Arithmetic, other: Arithmetic, program: [Instruction]) -> Bool {
+  other == Arithmetic {
+    ..unit,
+    product_rounding: other.product_rounding,
+    quotient_rounding: other.quotient_rounding,
+    min_exponent: other.min_exponent,
+  }
+    and every instruction in program {
+      match instruction {
+        :apply(:multiply) => other.product_rounding == unit.product_rounding
+        :apply(:divide) => other.quotient_rounding == unit.quotient_rounding
+        else => true
+      }
+    }
+}
 
+// Carries `same_down_to_is_true` from one rounded result through a whole calculation.
+pub proof fn evaluates_alike(unit: Arithmetic, program: [Instruction], other: Arithmetic) {
   require evaluate(unit, program) returns _, evaluate(other, program) returns _
-  require evaluate(unit, program).same_down_to <= lower <= unit.min_exponent
+  require evaluate(unit, program).same_down_to <= other.min_exponent <= unit.min_exponent
+  require share_roundings(unit, other, program)
 
   claim evaluate(other, program).value == evaluate(unit, program).value
 
-  ends_alike(unit, program, lower, 0)
+  ends_alike(unit, program, other, 0)
 }
 
 // If the two have the same stack after `done` instructions, they have it after the next one too.
-proof fn ends_alike(unit: Arithmetic, program: [Instruction], lower: MinExponent, done: Int) {
-  spec other = unit.with_min_exponent(lower)
-
+proof fn ends_alike(unit: Arithmetic, program: [Instruction], other: Arithmetic, done: Int) {
   require evaluate(unit, program) returns _, evaluate(other, program) returns _
-  require evaluate(unit, program).same_down_to <= lower <= unit.min_exponent
+  require evaluate(unit, program).same_down_to <= other.min_exponent <= unit.min_exponent
+  require share_roundings(unit, other, program)
   require evaluate.given(unit, program).reaches(done), evaluate.given(other, program).reaches(done)
   require evaluate.given(unit, program).after(done).stack
     == evaluate.given(other, program).after(done).stack
@@ -147,7 +169,7 @@ proof fn ends_alike(unit: Arithmetic, program: [Instruction], lower: MinExponent
 
   if evaluate.given(unit, program).reaches(done + 1) {
     same_down_to_only_rises(unit, program, done + 1)
-    ends_alike(unit, program, lower, done + 1)
+    ends_alike(unit, program, other, done + 1)
   }
 }
 

@@ -2,7 +2,7 @@ import ./arithmetic { Underflow }
 import ./calculation { Calculation }
 import ./display { Reading }
 import ./digits { Rounding }
-import ./samples { holds_every_number, parsed, with_rounding }
+import ./samples { holds_every_number, parsed, split_all, with_rounding }
 
 // Otherwise there would be no keypad for them, and the questions would run out at once.
 test "the questions for any base tell every binary candidate from every decimal one" {
@@ -12,7 +12,7 @@ test "the questions for any base tell every binary candidate from every decimal 
     calculation = parsed(text)
     classes = classes.flat_map(groups => {
       var by_reading = Map<Reading, List<Group>>()
-      for part in groups.flat_map(group => group.split(calculation)) {
+      for part in split_all(groups, calculation) {
         by_reading.get_or_insert(part.reading, []).push(part.group)
       }
 

@@ -6,8 +6,9 @@ import ./calculation { Calculation }
 import ./convert { convert_big }
 import ./display { Display, Width }
 import ./digits { Base, Rounding }
-import ./family { Group }
+import ./family { Group, Part }
 import ./machine { Machine }
+import ./memo { Memo }
 import ./options { MachineOptions }
 
 pub fn parsed(text: Str) -> Calculation {
@@ -102,6 +103,16 @@ pub fn members(groups: [Group]) -> List<Machine> {
   groups.flat_map(group => {
     List.filled_by(group.size(), below => group.member(group.highest() - below))
   })
+}
+
+pub fn split_all(groups: [Group], question: Calculation) -> List<Part> {
+  var parts = List<Part>()
+  for batch in groups.chunks(100) {
+    var remembered = Memo.new(question)
+    for group in batch { parts.append(group.split(question, edit remembered)) }
+  }
+
+  parts
 }
 
 // Any member of the family, though often one at an end of the range of exponents.

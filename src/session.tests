@@ -6,6 +6,7 @@ import ./machine { Machine }
 import ./questions
 import ./samples {
   described, double, draw_in_base, draw_machine, has_machine, holds_every_number, hp, near, parsed,
+  split_all,
 }
 
 fn start(device: Machine) -> Session { Session.new(near(device), device.display.width) }
@@ -226,7 +227,7 @@ data User {
 // How many candidates a question would leave, added up over each one that the device might be.
 fn total_left(groups: [Group], text: Str) -> Int {
   question = parsed(text)
-  parts = groups.flat_map(group => group.split(question))
+  parts = split_all(groups, question)
   var alike = Map<Reading, Int>()
   for part in parts { alike.get_or_insert(part.reading, 0) += part.group.size() }
   parts.sum(part => part.group.size() * (alike.get(part.reading) else panic("it was counted")))
