@@ -2,7 +2,7 @@
 import ./arithmetic { Arithmetic, MinExponent, Operator, Outcome, lowest_min_exponent }
 import ./calculation { Calculation }
 import ./convert { convert_big }
-import ./digits { Float, Unrounded, is_normal }
+import ./digits { Float, Rounding, Unrounded, is_normal }
 import ./display { Display, Reading }
 
 pub data Machine { arithmetic: Arithmetic, display: Display }
@@ -126,6 +126,51 @@ pub fn evaluate(unit: Arithmetic, program: [Instruction]) -> Outcome {
 }
 
 fn pop(edit stack: List<Float>) -> Float { stack.pop() else panic("the parser gives each operand") }
+
+// The rounding that a description gives for the operator's results.
+spec fn is_described_rounding(unit: Arithmetic, operator: Operator, rounding: Rounding) -> Bool {
+  match operator {
+    :add | :subtract => rounding == unit.rounding
+    :multiply => unit.product_rounding == :from_exact(rounding)
+      or (unit.product_rounding is :no_guard and rounding is :chop)
+    :divide => rounding == unit.quotient_rounding
+  }
+}
+
+// Two numbers are keyed in by their own rounding, and the result is stored by its operator's.
+pub proof fn rounds_as_described(
+  unit: Arithmetic,
+  first: Unrounded,
+  second: Unrounded,
+  operator: Operator,
+  rounding: Rounding,
+) {
+  spec program = [Instruction.load(first), :load(second), :apply(operator)]
+
+  require is_described_rounding(unit, operator, rounding), evaluate(unit, program) returns _
+
+  claim evaluate(unit, [:load(first)]).value == unit.store(first, unit.key_rounding).value
+  claim if unit.store(first, unit.key_rounding).value is some(left)
+      and unit.store(second, unit.key_rounding).value is some(right)
+      and unit.operate(left, operator, right) is some(number) {
+    evaluate(unit, program).value == unit.store(number, rounding).value
+  } else {
+    evaluate(unit, program).value is none
+  }
+
+  prove evaluate.given(unit, program).reaches(0)
+  if evaluate.given(unit, program).reaches(1) {
+    prove evaluate.given(unit, program).after(1).stack.last()
+      == unit.store(first, unit.key_rounding).value
+    if evaluate.given(unit, program).reaches(2) {
+      prove evaluate.given(unit, program).after(2).stack.last()
+        == unit.store(second, unit.key_rounding).value
+      if evaluate.given(unit, program).reaches(3) {
+        prove evaluate.given(unit, program).after(3).stack.last() == evaluate(unit, program).value
+      }
+    }
+  }
+}
 
 // Whether the two differ only in min_exponent, and in how they round what the program never does.
 pub spec fn share_roundings(unit: Arithmetic, other: Arithmetic, program: [Instruction]) -> Bool {
