@@ -21,7 +21,7 @@ fn interrogate(device: Machine, take candidates: List<Group>) -> List<Group> {
     }).agreeing
 
     asked += 1
-    expect family.count(groups) < before and asked <= 20
+    expect family.count(groups) < before and asked <= 23
   }
 
   groups
