@@ -56,6 +56,9 @@ for base, rounding in zip(itertools.cycle(DIGITS), rng.sample(ROUNDINGS, len(ROU
     m = draw_machine(base, rounding)
     devices += [m | change for change in past_edges(m)]
 
+# And then with other choices for products, quotients and keyed numbers.
+devices += [m | rng.choice(model.mixtures(m["base"], m["rounding"])[1:]) for m in devices[::5]]
+
 mistaken = []
 for m in devices:
     code, report, _ = converse(lambda text: model.answer(m, text), m["display"])
