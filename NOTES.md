@@ -1,7 +1,15 @@
 # Notes
 
 ## Open questions about the spec
-None.
+In base 2 with no guard digits, a sum is only ever rounded on a tie. So some devices give the same
+answer to every question that's allowed, and rule 2 then outranks rules 7 and 8. Is that what you want?
+- `half-down` sums equal `chop` sums, whose second choice is `half-up`. No keyed number of three
+  digits is a tie, and nor is a quotient unless underflow is gradual. So if products are `chop` or
+  `no-guard`, both are listed, though one has `half-down` for those and the other `half-up`. A longer
+  keyed number would settle the keyed choice, but nothing would settle the quotients'.
+- If nothing but its sums goes to nearest, a device with ties toward minus infinity or to an odd
+  digit is the candidate `floor` or `to-odd`, and is described as that, with no contradiction.
+  Likewise, `half-down` is listed after `chop`, and `half-ceiling` after `ceiling`.
 
 ## Rules that must always hold
 1. The imitation gives every answer that I supplied, digit for digit.
@@ -27,6 +35,8 @@ None.
 - Candidates are listed with each option's choices in the order that README.md gives them.
 - A question on keyed numbers comes only once no decimal candidate is left. What a candidate can't
   hold in it is a plain decimal of at most three digits. Skipping one skips them all, checks included.
+- Questions on keyed numbers are built only when no other question divides the candidates, so that a
+  strange conversion misleads nothing else. To get past one that's contradictory, I drop it and skip.
 - The imitation's command names the rounding of products, quotients or keyed numbers only where it
   differs from `--rounding`.
 - The best division leaves the fewest candidates on average, among some dozens of calculations that
@@ -39,8 +49,8 @@ None.
   the display is refused, and the question is asked again.
 - A display has from 3 to 30 digits. A number has at most 5,000, and an exponent from -9999 to 9999
   in a calculation, or from -10^15 to 10^15 in an answer.
-- A check may repeat a calculation that I volunteered, or a question whose numbers every remaining
-  candidate holds. The report names any answer that nothing has checked.
+- A check may repeat a calculation that I volunteered, a question on keyed numbers, or one whose
+  numbers every remaining candidate holds. The report names any answer that nothing has checked.
 - While the answers are contradictory, no more are accepted until one is dropped.
 - An answer keeps its number when another is dropped. A skipped question is never asked again,
   and candidates that only it would divide are listed as ones that the questions couldn't separate.

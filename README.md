@@ -12,13 +12,17 @@ Build it with `stet release -o out/whatfloat`, and put out/ on your PATH.
 `--display` is how many significant digits the device shows in scientific mode. Do each calculation
 on the device, and type what it shows.
 
-    Question 1, to divide 48,126,840 candidates:
+    Question 1, to divide 508,324,230 candidates:
       (-10/7 + 1)*7 + 3 = -3e-9
 
-    Question 2, to divide 98,550 candidates:
-      3e5 - (5e-5 + 1e-5) - (5e-5 + 1e-6) - (5e-5 + 1e-7) - (5e-5 + 1e-8) - 3e5 =
+    Question 2, to divide 344,925 candidates:
+      -3e5 - (5e-5 + 1e-5) - (5e-5 + 1e-6) - (5e-5 + 1e-7) - (5e-5 + 1e-8) + 3e5 =
 
-About a dozen questions divide the candidates, and about five more check your answers.
+About fourteen questions divide the candidates, and about seven more check your answers.
+
+If the device isn't decimal, a question or two may be headed "with keyed numbers". These test how it
+converts a number that it can't hold, such as 8.2. If it does that in some stranger way, skip one,
+which skips them all. If you've already answered, drop that answer first.
 
 | Type | To |
 |-|-|
@@ -58,23 +62,35 @@ calculation that it can't read, or failed input or output.
 | `--digits` | from 10 to 60 bits, 3 to 18 decimal digits, or their worth in the other bases |
 | `--guard` | 0 to 3 digits that the adder keeps below the larger operand's last, or `exact` |
 | `--rounding` | `chop`, `half-up`, `half-even`, `floor`, `ceiling`, `to-odd`, `half-down` or `half-ceiling` |
+| `--product-rounding` | the sums' rounding, `chop` or `no-guard` |
+| `--quotient-rounding` | the sums' rounding or `chop` |
+| `--key-rounding` | the sums' rounding or `chop`. Only the first in bases 10 and 100, or if it's `floor` |
 | `--underflow` | a result below base^min-exponent becomes 0 (`flush`), loses digits (`gradual`) or is an `error` |
 | `--min-exponent` | from -1100 to 0. Unless underflow is gradual, a candidate's is at most 1 - digits |
 | `--display-rounding` | `chop`, `half-up` or `half-even` |
 
 The four `half-` roundings go to the nearest number, and take a tie away from zero (`half-up`), to
 an even digit (`half-even`), toward zero (`half-down`) or toward plus infinity (`half-ceiling`).
-Products, quotients and keyed numbers have no rounding of their own, and use the same one as sums.
 
-Overflow, signed zeros and functions such as square roots aren't modeled. The questions don't test
-how a device converts a number that it can't hold, such as 0.1 in binary, so the imitation assumes
-that it's rounded like any result. If you'll rely on that, supply such an answer of your own.
+`--rounding` is for sums and differences. Where it's `chop`, the second choice for the next three
+options is `half-up`. `imitate` and `simulate` take any of the eight roundings for each of those, in
+any base, and use `--rounding` for one that's left out. `no-guard` writes each factor as 0.ddd, and
+chops their product after `--digits` places, before a leading zero is shifted out. So with three
+decimal digits, `1*1.23` is 1.2.
 
-A device that's outside this table can pass for a candidate that gives the same answers, as one that
-chops keyed numbers but rounds results does. One with more than 3 guard digits is told from `exact`
-only as far down as its range lets a question look. So try a few results that matter to you on the
-imitation. A device whose ties go toward minus infinity, or to an odd digit, ends in a contradiction
-if you skip nothing.
+Overflow, signed zeros and functions such as square roots aren't modeled.
+
+A device that's outside this table can pass for a candidate that gives the same answers. That goes
+for any other mixture of roundings, such as a decimal device that chops keyed numbers but rounds
+sums. One with more than 3 guard digits is told from `exact` only as far down as its range lets a
+question look. So try a few results that matter to you on the imitation. A device whose sums take
+ties toward minus infinity, or to an odd digit, ends in a contradiction if you skip nothing.
+
+Base 2 with no guard digits is the exception, since its sums are only ever rounded on a tie. Those
+two rules then add just as `floor` and `to-odd` do, `half-down` as `chop` does, and `half-ceiling` as
+`ceiling` does. If no other operation shows the difference, you get every candidate that fits. Of a
+`chop` and a `half-down` one, the first may have `half-up` quotients or keyed numbers where the second
+has `half-down`.
 
 ## What's proved, and what's tested
 
@@ -91,8 +107,10 @@ Proved:
 - Rounding keeps a number's first digits, as many as the machine has, and picks the neighbor that
   its rule calls for. Converting a number to or from another base is only tested.
 - An adder with 0 to 3 guard digits cuts off the smaller operand just that far below the larger
-  one's last digit. Products, quotients and `exact` sums round as their true values would. Stringing
-  these operations into a whole calculation is only tested.
+  one's last digit. A `no-guard` product is cut off as described above. Other products, quotients and
+  `exact` sums round as their true values would.
+- In a calculation of one number or one operation, the keyed numbers and the result each go by their
+  own rounding. Stringing operations into a longer calculation is only tested.
 - A result that's in range is only rounded. With `flush` or `error`, one becomes 0 or an error just
   if it's still below the range once it's rounded. How `gradual` loses digits is only tested.
 - Of the scores that it's given, the planner picks the first lowest. Working them out is only tested.
@@ -105,11 +123,13 @@ Only tested:
   Python's decimal floats. A result with any exponent is shown, and can be typed back as an answer.
 - The family has each machine in the table above, once. A device that's just past its digits, its
   range or its guard digits ends in a contradiction.
-- If nothing is skipped, a device that rounds to nearest is left with just its own rule for ties, or
-  ends in a contradiction if that rule is outside the family. Whole sessions try all six rules in
-  each base, and the questions that separate them are tried at every precision and guard.
-- Drawn devices take at most 17.5 questions on average. That's checked by slow/question_count.py,
-  which has to be run by hand.
+- If nothing is skipped, sums that round to nearest are left with just their own rule for ties, or
+  end in a contradiction if that rule is outside the family. A candidate is left with just its own
+  choices for products, quotients and keyed numbers. Both have the exception in base 2 that's given
+  above. Whole sessions try all six rules in each base, and the questions that separate the rules and
+  the choices are tried at every precision and guard.
+- Drawn devices take at most 22.5 questions on average, and none waits over two seconds for one.
+  That's checked by slow/question_count.py, which has to be run by hand.
 - On a full disk, every command says so and exits with 2.
 - A report's table, count and command read back as just the candidates that are left, and its
   description has the right words for each option.
@@ -119,4 +139,5 @@ Only tested:
   sessions start from the whole family, and hundreds from the device's neighbors.
 - Whatever is skipped or dropped, each question divides the candidates as well as any that was built,
   or is a check, and a tie goes to the shortest. Every candidate that's left holds its numbers
-  exactly, unless it repeats a calculation of your own.
+  exactly, unless it repeats a calculation of your own or is headed "with keyed numbers". Those come
+  only once no decimal candidate is left, and never after one was skipped.
