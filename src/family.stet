@@ -242,7 +242,6 @@ fn sift_batch(groups: [Group], answer: Answer) -> Sifted {
 
   var all = Sifted {}, memo = Memo.new(answer.calculation)
   for at, group in groups {
-    invariant identical(memo.calculation, answer.calculation)
     invariant total(all.agreeing) + total(all.differing) == total(groups[..at])
     invariant every device: Machine {
       is_sifted(device, is_among(device, groups[..at]), answer, all)
