@@ -1,15 +1,12 @@
 # Notes
 
 ## Open questions about the spec
-In base 2 with no guard digits, a sum is only ever rounded on a tie. So some devices give the same
-answer to every question that's allowed, and rule 2 then outranks rules 7 and 8. Is that what you want?
-- `half-down` sums equal `chop` sums, whose second choice is `half-up`. No keyed number of three
-  digits is a tie, and nor is a quotient unless underflow is gradual. So if products are `chop` or
-  `no-guard`, both are listed, though one has `half-down` for those and the other `half-up`. A longer
-  keyed number would settle the keyed choice, but nothing would settle the quotients'.
-- If nothing but its sums goes to nearest, a device with ties toward minus infinity or to an odd
-  digit is the candidate `floor` or `to-odd`, and is described as that, with no contradiction.
-  Likewise, `half-down` is listed after `chop`, and `half-ceiling` after `ceiling`.
+`--overflow` was to leave the questions alone, and just be handed on to the imitation. In two places
+that would break rules 1, 2 and 5, so every candidate has the limit too. Is that what you want?
+- An answer of your own may reach the limit. With 1e100, `1e60*1e60 = error` is accepted, and
+  `1e60*1e60 = 1e120` is a contradiction, since the imitation couldn't give it.
+- One question on the display can pass 1e18, as `4^37 + 4^-4` does. That takes a display of 26
+  digits or more, on a device of about 13 bits or fewer. If it would overflow, it isn't asked.
 
 ## Rules that must always hold
 1. The imitation gives every answer that I supplied, digit for digit.
@@ -23,9 +20,16 @@ answer to every question that's allowed, and rule 2 then outranks rules 7 and 8.
 7. Sums that round to nearest are never described with another rule for ties, if I answer truly and
    skip nothing. That goes for all six: away from zero, toward zero, to an even or an odd digit, and
    toward plus or minus infinity. It holds with any choices for products, quotients and keyed numbers.
+   The exception is base 2 with no guard digits, where a sum is only ever rounded on a tie. Every
+   candidate that fits is then listed, with `half-down` after `chop` and `half-ceiling` after
+   `ceiling`. A device that gives just the answers of `floor` or `to-odd` is described as that.
 8. If my device is a candidate, and I answer truly and skip nothing, every candidate that's left has
-   its choices for products, quotients and keyed numbers.
+   its choices for products, quotients and keyed numbers. The exception is again base 2 with no guard
+   digits, where `half-down` sums equal `chop` sums. If products are `chop` or `no-guard`, both may be
+   listed, though one has `half-down` for quotients or keyed numbers and the other `half-up`.
 9. An `imitate` command that once worked always gives the same digits.
+10. With a limit for overflow, a calculation is an error if any of its numbers or steps reaches it.
+    Otherwise it gives the same digits as with no limit.
 
 ## Other rules
 - An answer is the number on the display, in scientific notation. I say how many significant digits
@@ -61,6 +65,8 @@ answer to every question that's allowed, and rule 2 then outranks rules 7 and 8.
 - Dividing by zero is an error, and an error anywhere in a calculation is its answer.
 - `gradual` loses digits by the operation's own rounding, and `no-guard` chops there. `flush` and
   `error` judge a result after that rounding.
+- The limit for overflow is the number alone, with no spaces or parentheses around it. The command
+  and the description's `Overflow` row give it as I typed it, and the table has no column for it.
 - `imitate` stops with exit code 2 at the first calculation that it can't read.
 - Output that's lost, as on a full disk, ends any command with a message and exit code 2. But a
   closed pipe ends `imitate` and `--help` quietly, with 141.
