@@ -1,5 +1,5 @@
 // A software float. An operation fills a wide register, and `store` then rounds that and applies
-// the rule for underflow.
+// the rules for underflow and overflow.
 part proofs/arithmetic
 
 import ./digits { Base, Float, Rounding, Unrounded, halves, is_normal, is_rounding, zero }
@@ -58,6 +58,12 @@ pub fn is_precision(base: Base, count: Int) -> Bool {
   base.digit_count(max_small_integer - 1) <= count < base.digit_count(max_significand)
 }
 
+// The number significand * base^exponent. Every candidate holds one, so it takes less room than a
+// Float.
+pub data Threshold { significand: Significand, exponent: i32 }
+
+type Significand = Int where 1 <= it < max_significand
+
 pub data Arithmetic {
   base: Base,
   digits: Digits,
@@ -69,6 +75,8 @@ pub data Arithmetic {
   underflow: Underflow,
   // The smallest number that has all its digits is base^min_exponent.
   min_exponent: MinExponent,
+  // The smallest of its numbers that's too large, if any is.
+  overflow: Threshold? = none,
 }
 
 pub fn Arithmetic.with_min_exponent(self, min_exponent: MinExponent) -> Arithmetic {
@@ -277,6 +285,23 @@ spec fn is_in_range(number: Float, unit: Arithmetic) -> Bool {
 }
 
 pub fn Arithmetic.store(self, number: Unrounded, rounding: Rounding) -> Outcome {
+  outcome = @store_without_limit(number, rounding)
+  if outcome.value is some(value) and @overflows(value) {
+    return Outcome { ..outcome, value: none }
+  }
+
+  outcome
+}
+
+// The threshold has as many digits as the number, so the exponents decide unless they're equal.
+pub fn Arithmetic.overflows(self, number: Float) -> Bool {
+  threshold = @overflow else return false
+  if number == zero { return false }
+  if number.exponent != threshold.exponent { return number.exponent > threshold.exponent }
+  number.significand.abs() >= threshold.significand
+}
+
+fn Arithmetic.store_without_limit(self, number: Unrounded, rounding: Rounding) -> Outcome {
   claim result.same_down_to <= @min_exponent
   claim if result.value is some(value) {
     is_normal(value, @base, @digits)

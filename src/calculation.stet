@@ -5,7 +5,7 @@ import ./arithmetic { Operator }
 import ./digits { Base }
 
 // This is far beyond any candidate's range, and keeps a product's exponent well inside an Int.
-const max_keyed_exponent = 9999
+pub const max_keyed_exponent = 9999
 
 // The number whole * base^exponent, as it was written: 1.5e-9, or 2^-24.
 pub data Numeral { whole: big.Integer, base: Base, exponent: Int }

@@ -32,7 +32,7 @@ test "the family has each machine that README.md promises, once" (
   min_exponent = max(highest - Int(depth), -1100)
   var promised = Machine {
     ..device,
-    arithmetic: Arithmetic { ..device.arithmetic, digits, min_exponent },
+    arithmetic: Arithmetic { ..device.arithmetic, digits, min_exponent, overflow: none },
   }
 
   sums = device.arithmetic.rounding

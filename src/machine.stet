@@ -88,7 +88,7 @@ pub fn Needs.simplify(self, unit: Arithmetic) -> Arithmetic {
   simple
 }
 
-// Every number that's keyed in, and every step's result, is rounded and may underflow.
+// Every number that's keyed in, and every step's result, is rounded and may underflow or overflow.
 pub fn evaluate(unit: Arithmetic, program: [Instruction]) -> Outcome {
   claim result.same_down_to <= unit.min_exponent
 

@@ -6,6 +6,7 @@ import ./arithmetic {
 import ./digits { Base, Rounding }
 import ./display { Display, Shortening, Width }
 import ./machine { Machine }
+import ./overflow { Limit }
 
 pub data MachineOptions {
   base: Base,                               // 2, 4, 8, 10, 16 or 100
@@ -19,6 +20,7 @@ pub data MachineOptions {
   min_exponent: MinExponent,                // the smallest number with all its digits is base^N
   display: Width,                           // how many significant decimal digits it shows
   display_rounding: Shortening = :half_up,  // how the display drops the other digits
+  overflow: Limit?,                         // a number of this size or more is an error
 } where is_precision(base, digits), "--digits has to be worth from 3 to 18 decimal digits"
 
 pub MachineOptions is cli.Cli {
@@ -30,6 +32,7 @@ pub MachineOptions is cli.Cli {
   key_rounding as "--key-rounding"
   underflow as "--underflow"
   display_rounding as "--display-rounding"
+  overflow as "--overflow LIMIT"
 }
 
 pub fn MachineOptions.machine(self) -> Machine {
@@ -44,6 +47,7 @@ pub fn MachineOptions.machine(self) -> Machine {
       key_rounding: @key_rounding else @rounding,
       underflow: @underflow,
       min_exponent: @min_exponent,
+      overflow: @overflow?.threshold(@base, @digits),
     },
     display: Display { width: @display, shortening: @display_rounding },
   }

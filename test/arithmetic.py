@@ -108,3 +108,28 @@ for _ in range(20):
     m = draw_machine(base=2, digits=53, guard="exact", rounding="half-even", underflow="gradual")
     m |= {"min-exponent": -1022, "display-rounding": "half-even"}
     compare(m, list(draw_cases(m)), native(float, lambda z: "%.*e" % (m["display"] - 1, z)))
+
+
+def draw_limit():
+    """Few of these fit the machine, and some are within a hair of a power."""
+    exponent = rng.choice([0, 1, rng.randint(2, 300)])
+    return rng.choice([f"{rng.choice(list(DIGITS))}^{exponent}", f"1.{rng.randrange(1000)}e{exponent}",
+                       f"1.{'0' * 40}1e{exponent}", f"9.{'9' * 40}e{exponent}"])
+
+
+def draw_near_limit(m):
+    """Keys a number that's within two last digits of the limit, and gets to it by each operation."""
+    limit = model.exact(m["overflow"])
+    last = Fraction(m["base"]) ** (model.leading_place(limit, m["base"]) - m["digits"] + 1)
+    for _ in range(10):
+        near = (limit // last + Fraction(rng.randint(-8, 8), 4)) * last
+        whole, half, third, rest = (f"{int(x * 10**70)}e-70" for x in [near, near / 2, near / 3, near / 6])
+        yield from [whole, f"-{whole}*0", f"{half} + {third} + {rest}", f"-{half} - {half}",
+                    f"{third}*-3", f"{third}/0.3333333333333333333333", f"{half}/0.5/4"]
+
+
+for _ in range(300):
+    m = draw_machine(overflow=draw_limit())
+    m |= {name: rng.choice(words) for name, words in OWN_ROUNDINGS.items() if rng.random() < 0.6}
+    lines = [*draw_near_limit(m), *(draw_nested(m, 3) for _ in range(10))]
+    compare(m, lines, lambda line: model.answer(m, line))

@@ -22,3 +22,10 @@ printf '500000\n1\n' | diff - out
 { yes '2^9999*' | head -n 499999 | tr -d '\n'; echo 2^9999; } > in
 "$PROGRAM" imitate $widest < in > out
 echo 2.09929748495354720345010890867e1504999463 | diff - out
+
+# The longest and highest limit, which a long product stays under, and then just reaches.
+limit=$(yes 9 | head -n 5000 | tr -d '\n')e9999
+{ yes '1*' | head -n 499999 | tr -d '\n'; echo '9e9999*1e4999'; echo '1e9999*1e5000'; } > in
+"$PROGRAM" imitate --base 10 --digits 18 --guard exact --rounding chop --underflow flush \
+  --min-exponent -1100 --display 30 --overflow "$limit" < in > out
+printf '9e14998\nerror\n' | diff - out

@@ -51,7 +51,19 @@ def rounding_of(m, name):
     return m.get(f"{name}-rounding", m["rounding"])
 
 
+def exact(numeral):
+    base, _, exponent = numeral.partition("^")
+    return Fraction(base) ** int(exponent or 1)
+
+
 def store(m, x, rounding):
+    x = store_without_limit(m, x, rounding)
+    if "overflow" in m and abs(x) >= exact(m["overflow"]):
+        raise ArithmeticError
+    return x
+
+
+def store_without_limit(m, x, rounding):
     if x == 0:
         return x
     leading = leading_place(x, m["base"])
@@ -67,8 +79,7 @@ def store(m, x, rounding):
 
 def evaluate(m, node):
     if isinstance(node, ast.Constant):
-        base, _, exponent = node.value.partition("^")
-        return store(m, Fraction(base) ** int(exponent or 1), rounding_of(m, "key"))
+        return store(m, exact(node.value), rounding_of(m, "key"))
     if isinstance(node, ast.UnaryOp):
         return -evaluate(m, node.operand)
     x, y = evaluate(m, node.left), evaluate(m, node.right)
