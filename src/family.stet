@@ -2,13 +2,15 @@
 // together as a range, which is split when a calculation underflows for only a part of it.
 import parallel
 import ./arithmetic {
-  Arithmetic, Guard, MinExponent, ProductRounding, Underflow, is_precision, lowest_min_exponent,
+  Arithmetic, Guard, MinExponent, ProductRounding, Threshold, Underflow, is_precision,
+  lowest_min_exponent,
 }
 import ./calculation { Calculation }
 import ./digits { Base, Float, Rounding }
 import ./display { Display, Reading, Shortening, Width }
 import ./machine { Machine, evaluate, key_in }
 import ./memo { Memo }
+import ./overflow { Limit }
 
 // The machine `top`, and its like with each lower min_exponent as far as `lowest`.
 pub data Group { top: Machine, lowest: MinExponent } where lowest <= top.arithmetic.min_exponent
@@ -49,6 +51,16 @@ pub fn in_base(base: Base, width: Width) -> List<Group> {
   }
 
   groups
+}
+
+// The limit is known from the start, so it adds no candidates. They all just have it.
+pub fn set_limit(edit groups: [Group], limit: Limit) {
+  var thresholds = Map<(Base, Int), Threshold>()
+  for edit group in groups {
+    (base, digits) = (group.top.arithmetic.base, group.top.arithmetic.digits)
+    group.top.arithmetic.overflow =
+      thresholds.get_or_insert_by((base, digits), () => limit.threshold(base, digits))
+  }
 }
 
 // Every candidate can hold the step between 1 and the next number above it.

@@ -1,6 +1,7 @@
 import random
+import ./options
 import ./samples {
-  double, draw_machine, has_machine, hp, members, parsed, pocket, split_all, system_360,
+  described, double, draw_machine, has_machine, hp, members, parsed, pocket, split_all, system_360,
   with_rounding,
 }
 
@@ -49,6 +50,17 @@ test "the family has each machine that README.md promises, once" (
 
   if not promised.hides_digits() { promised.display.shortening = :half_up }
   expect whole(device.display.width).count(group => has_machine([group], promised)) == 1
+}
+
+test "a limit gives each candidate the one that its own command would" {
+  limit = Limit.read("1.7e38") else panic("it's a number")
+  plain = whole(10).chunks(997).map(batch => batch[0])
+  var groups = copy plain
+  set_limit(edit groups, limit)
+  for at, group in groups {
+    expect group
+      == Group { ..plain[at], top: described("{options.format(plain[at].top)} --overflow 1.7e38") }
+  }
 }
 
 test "the family's size" {

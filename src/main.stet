@@ -6,18 +6,27 @@ import ./display { Width }
 import ./family
 import ./machine { Machine }
 import ./options { MachineOptions }
+import ./overflow { Limit }
 import ./session { Ending, Session }
 
 // Works out the arithmetic of a calculating device, and imitates it.
 type Command =
   | ask(AskOptions)  // question a real device, whose answers you type
-  | simulate(MachineOptions)  // question a simulated device
+  | simulate(SimulateOptions)  // question a simulated device
   | imitate(calculations: List<Text>, MachineOptions)  // do these, or each line of input
 
 data AskOptions {
-  display: Width,  // how many significant decimal digits the device shows
-}
+  display: Width,    // how many significant decimal digits the device shows
+  overflow: Limit?,  // a number of this size or more is an error
+} where leaves_room(overflow), "--overflow has to be at least 1e18"
 
+type SimulateOptions = MachineOptions
+  where leaves_room(it.overflow), "--overflow has to be at least 1e18"
+
+// Whether there's room below the limit for the questions.
+fn leaves_room(limit: Limit?) -> Bool { limit?.reaches_place(18) else true }
+
+AskOptions is cli.Cli { overflow as "--overflow LIMIT" }
 Command is cli.Cli
 
 const exit_bad_input: u8 = 2
@@ -28,9 +37,9 @@ table exit_code(ending: Ending) -> u8 {
   :stopped_early => 3
 }
 
-fn ask(width: Width) -> Ending {
+fn ask(width: Width, limit: Limit?) -> Ending {
   io.write_stdout("{session.instructions}\n")
-  var conversation = Session.new(family.whole(width), width), input = io.stdin()
+  var conversation = Session.new(family.whole(width), width, limit), input = io.stdin()
   is_echoed = Terminal.is_terminal(:input) and Terminal.is_terminal(:output)
   loop {
     io.write_stdout(conversation.prompt())
@@ -49,9 +58,10 @@ fn ask(width: Width) -> Ending {
   conversation.ending()
 }
 
-// The session learns only what a user would tell it: the display's width, and each answer's text.
-fn simulate_device(device: Machine) -> Ending {
-  var conversation = Session.new(family.whole(device.display.width), device.display.width)
+// The session learns only what a user would tell it: the display's width, the limit, and each
+// answer's text.
+fn simulate_device(device: Machine, limit: Limit?) -> Ending {
+  var conversation = Session.new(family.whole(device.display.width), device.display.width, limit)
   while conversation.question is some(question) {
     line = device.answer(question.calculation).text()
     io.write_stdout("{conversation.prompt()}{line}\n")
@@ -82,8 +92,8 @@ fn run(print: fn([u8]) fails io.Error) -> u8 {
   // If `read` printed the help itself, it would end the program before main checks the output.
   command = cli.read<Command>("whatfloat", prints_help: false) catch e { return cli.report(e) }
   match command {
-    :ask(chosen) => exit_code(ask(chosen.display))
-    :simulate(described) => exit_code(simulate_device(described.machine()))
+    :ask(chosen) => exit_code(ask(chosen.display, chosen.overflow))
+    :simulate(described) => exit_code(simulate_device(described.machine(), described.overflow))
     :imitate(calculations, described) => {
       imitate(described.machine(), calculations, print)
       0

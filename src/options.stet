@@ -53,8 +53,9 @@ pub fn MachineOptions.machine(self) -> Machine {
   }
 }
 
-// The options that describe this machine.
-pub fn format(device: Machine) -> Text {
+// The options that describe this machine. It has rounded its limit, so that's passed as it was
+// typed.
+pub fn format(device: Machine, limit: Limit? = none) -> Text {
   unit = device.arithmetic
   shortening = device.display.shortening
   own_roundings: List<(Text, Text)> = [
@@ -67,5 +68,6 @@ pub fn format(device: Machine) -> Text {
     + differing.map(((name, word)) => " --{name}-rounding {word}").join("")
     + " --underflow {unit.underflow.name} --min-exponent {unit.min_exponent}"
     + " --display {device.display.width}"
-    + if shortening is :half_up { "" } else { " --display-rounding {shortening.rounding.word}" }
+    + (if shortening is :half_up { "" } else { " --display-rounding {shortening.rounding.word}" })
+    + if limit is some(typed) { " --overflow {typed}" } else { "" }
 }

@@ -7,6 +7,7 @@ import ./family
 import ./listing
 import ./machine { Machine }
 import ./options
+import ./overflow { Limit }
 
 // Returns the first candidate that's left, if any is.
 pub fn imitation(evidence: Evidence) -> Machine? {
@@ -29,7 +30,7 @@ fn reproduces(device: Machine, entries: [Entry]) -> Bool {
 }
 
 // `is_finished` says that no question is left that would divide the candidates.
-pub fn conclusion(evidence: Evidence, is_finished: Bool) -> Text {
+pub fn conclusion(evidence: Evidence, is_finished: Bool, limit: Limit? = none) -> Text {
   device = imitation(evidence) else return contradiction(evidence.entries)
   count = family.count(evidence.survivors)
   heading = if count == 1 {
@@ -49,7 +50,7 @@ pub fn conclusion(evidence: Evidence, is_finished: Bool) -> Text {
   """
     {heading}
 
-    {indent(describe(device))}
+    {indent(describe(device, limit))}
 
     It gives every answer that was supplied:
 
@@ -57,7 +58,7 @@ pub fn conclusion(evidence: Evidence, is_finished: Bool) -> Text {
     {caution(evidence.entries)}
     To run the imitation:
 
-      whatfloat imitate {options.format(device)}
+      whatfloat imitate {options.format(device, limit)}
     """
 }
 
@@ -103,10 +104,10 @@ fn format_entries(entries: [Entry]) -> Text {
   entries.map(entry => entry.answer.text()).join("\n")
 }
 
-fn describe(device: Machine) -> Text {
+fn describe(device: Machine, limit: Limit? = none) -> Text {
   unit = device.arithmetic
   smallest = device.display.show(Float { significand: 1, exponent: unit.min_exponent }, unit.base)
-  limit = "{unit.base}^{unit.min_exponent}"
+  least = "{unit.base}^{unit.min_exponent}"
     + if unit.base.is_decimal() { "" } else { " (about {smallest})" }
   shortening = if device.hides_digits() {
     "rounded {device.display.shortening.rounding.meaning}"
@@ -114,7 +115,7 @@ fn describe(device: Machine) -> Text {
     "with none hidden"
   }
 
-  rows: List<List<Text>> = [
+  var rows: List<List<Text>> = [
     ["Base", "{unit.base}"],
     ["Precision", "{unit.digits} digits"],
     ["Guard digits", describe_guard(unit)],
@@ -122,9 +123,13 @@ fn describe(device: Machine) -> Text {
     ["Products", describe_products(unit)],
     ["Quotients", unit.quotient_rounding.meaning],
     ["Keyed numbers", unit.key_rounding.meaning],
-    ["Underflow", "a result below {limit} {unit.underflow.meaning}"],
-    ["Display", "{device.display.width} decimal digits, {shortening}"],
+    ["Underflow", "a result below {least} {unit.underflow.meaning}"],
   ]
+  if limit is some(typed) {
+    rows.push(["Overflow", "a result of {typed} or more is an error"])
+  }
+
+  rows.push(["Display", "{device.display.width} decimal digits, {shortening}"])
   unicode.format_table(rows, [])
 }
 

@@ -3,6 +3,7 @@ import ./calculation { Calculation, Problem }
 import ./display { Misread, Width, parse_reading }
 import ./evidence { Evidence }
 import ./family { Answer, Group }
+import ./overflow { Limit }
 import ./planner { Question }
 import ./questions
 import ./report
@@ -22,6 +23,7 @@ pub const instructions = """
 
 pub type Session {
   width: Width,
+  limit: Limit?,
   evidence: Evidence,
   skipped: List<Text> = [],
   // The calculations that the user chose.
@@ -32,8 +34,11 @@ pub type Session {
 
 pub type Ending = identified | contradicted | stopped_early
 
-pub fn Session.new(take candidates: List<Group>, width: Width) -> Session {
-  var session = Session { width, evidence: Evidence.new(candidates) }
+pub fn Session.new(take candidates: List<Group>, width: Width, limit: Limit? = none) -> Session {
+  // An answer may reach the limit, and the imitation has to give that one too.
+  if limit is some(known) { family.set_limit(edit candidates, known) }
+
+  var session = Session { width, limit, evidence: Evidence.new(candidates) }
   session.plan()
   session
 }
@@ -116,7 +121,7 @@ fn Session.drop_answer(edit self, word: Str) -> Text {
 // Chooses the next question, or else concludes.
 fn Session.move_on(edit self) -> Text {
   @plan()
-  if @question is none { "\n{report.conclusion(@evidence, true)}\n" } else { "" }
+  if @question is none { "\n{report.conclusion(@evidence, true, @limit)}\n" } else { "" }
 }
 
 fn Session.calculate(self, line: Str) -> Text {
@@ -140,5 +145,5 @@ pub fn Session.ending(self) -> Ending {
 // What's left to say if the user stops now.
 pub fn Session.farewell(self) -> Text {
   question = @question else return ""
-  "\n{report.conclusion(@evidence, question.purpose is :check)}\n"
+  "\n{report.conclusion(@evidence, question.purpose is :check, @limit)}\n"
 }

@@ -445,3 +445,42 @@ test "keyed numbers wait until no decimal candidate is left" {
   var session = Session.new([device, chopping, hp].map(top => Group { top, lowest: -1100 }), 10)
   expect session.skip_all().all(text => not text.contains("."))
 }
+
+fn start_with_limit(device: Machine, limit: Str) -> Session {
+  Session.new(near(device), device.display.width, Limit.read(limit) else panic("a bad sample"))
+}
+
+test "an answer that overflows eliminates nothing, and the imitation gives it" {
+  var session = start_with_limit(hp, "1e100")
+  before = session.evidence.survivors
+  expect session.reply("1e60*1e60 = error") == "" and session.evidence.survivors == before
+
+  ending = session.answer_all(hp)
+  expect ending.contains("One candidate is left") and ending.contains("\n  1e60*1e60 = error\n")
+  command = ending.lines().last()?.trim().strip_prefix("whatfloat imitate ") else panic("it's last")
+  expect described(command).answer(parsed("1e60*1e60")) == :error
+}
+
+test "an answer that's past the limit gets no imitation" {
+  var session = start_with_limit(hp, "1e100")
+  ending = session.reply("1e60*1e60 = 1e120")
+  expect session.ending() == :contradicted and not ending.contains("whatfloat imitate")
+  expect ending.contains("1. 1e60*1e60 = 1e120, where the other answers allow error\n")
+}
+
+test "candidates differ at the prompt only if some of them stay below the limit" {
+  var session = start_with_limit(hp, "1e100")
+  _ = session.skip_all()
+  expect session.reply("2e60*1e60/3") == "error\n"
+  expect session.reply("9.999999999e99 + 9e89").starts_with("9.999999999e99  (other candidates")
+}
+
+test "stopping early gives the limit in the description and the command, but not the table" {
+  var farewell = start_with_limit(hp, "2^127").farewell()
+  for added in ["  Overflow       a result of 2^127 or more is an error\n", " --overflow 2^127"] {
+    expect farewell.contains(added)
+    farewell = farewell.replace(added, "")
+  }
+
+  expect farewell == start(hp).farewell()
+}
