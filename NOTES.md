@@ -6,7 +6,7 @@ that would break rules 1, 2 and 5, so every candidate has the limit too. Is that
 - An answer of your own may reach the limit. With 1e100, `1e60*1e60 = error` is accepted, and
   `1e60*1e60 = 1e120` is a contradiction, since the imitation couldn't give it.
 - One question on the display can pass 1e18, as `4^37 + 4^-4` does. That takes a display of 26
-  digits or more, on a device of about 13 bits or fewer. If it would overflow, it isn't asked.
+  digits or more, on a device of about 13 bits or fewer. It isn't asked if its large number overflows.
 
 ## Rules that must always hold
 1. The imitation gives every answer that I supplied, digit for digit.

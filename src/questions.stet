@@ -3,8 +3,9 @@
 // what's keyed in. Most end by subtracting what the result would be without rounding, which brings
 // hidden digits into view.
 import ./arithmetic { Arithmetic, is_precision, lowest_min_exponent, max_small_integer }
+import ./convert { convert }
 import ./digits { Base }
-import ./display { Width, format_decimal }
+import ./display { format_decimal }
 import ./family { Group, highest_min_exponent }
 import ./machine { Machine }
 
@@ -77,7 +78,7 @@ pub fn build(groups: [Group]) -> List<Text> {
   for_any_base
     + final_checks(groups).filter(check => not keyed.has(check))
     + for_underflow(keypad, groups)
-    + for_display(keypad, groups[0].top.display.width)
+    + for_display(keypad, groups[0].top)
     + for_adder(keypad, groups[0].top.arithmetic.digits)
     + for_multiplier(keypad, groups[0].top.arithmetic.digits)
     + for_divider
@@ -220,21 +221,22 @@ fn quarters(top: Int, count: Int) -> List<Int> {
 }
 
 // Numbers that are too long for the display, and some that are halfway between two readings.
-fn for_display(keypad: Keypad, width: Width) -> List<Text> {
-  base = keypad.base
+fn for_display(keypad: Keypad, device: Machine) -> List<Text> {
+  (base, width) = (keypad.base, device.display.width)
   if base.is_decimal() {
     place = (1 - width).floor_div(base.fives)
     return ["200/3", "10 + {keypad.number(5 * 10.pow(1 - width - place * base.fives), place)}"]
   }
 
   ["2/3"]
-    + binary_ties(keypad, width)
+    + binary_ties(keypad, device)
     + [3, 5, 7, 9].map(multiple => keypad.number(multiple, keypad.safe_place))
 }
 
 // An odd multiple of 2^-n has the decimal digits of that multiple of 5^n, which end in 25 or 75.
 // So it's a tie if it has one digit more than the display.
-fn binary_ties(keypad: Keypad, width: Width) -> List<Text> {
+fn binary_ties(keypad: Keypad, device: Machine) -> List<Text> {
+  width = device.display.width
   too_long = Base.decimal.power(width)
   var halvings = 0, fives = i128(1)
   while fives < too_long and halvings < -keypad.safe_place * keypad.base.twos {
@@ -250,8 +252,16 @@ fn binary_ties(keypad: Keypad, width: Width) -> List<Text> {
 
   // The range is too short for a power by itself, so a larger one supplies the missing digits.
   doublings = max(Base.binary.digit_count(too_long / fives), 2)
+  if power_of_two_overflows(device.arithmetic, doublings - halvings) { return [] }
+
   large = power_of_two(keypad, doublings - halvings)
   ["{large} + {small}", "{large} + 3*{small}"]
+}
+
+// Every binary candidate holds the power exactly, so one speaks for them all.
+fn power_of_two_overflows(unit: Arithmetic, exponent: Int) -> Bool {
+  power = convert(1, exponent, :binary, unit.base, unit.digits)
+  unit.overflows(power.round_to(unit.base, unit.digits, :chop))
 }
 
 fn power_of_two(keypad: Keypad, exponent: Int) -> Text {

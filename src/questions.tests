@@ -1,8 +1,9 @@
 import ./arithmetic { Underflow }
 import ./calculation { Calculation }
-import ./display { Reading }
+import ./display { Display, Reading }
 import ./digits { Rounding }
-import ./samples { holds_every_number, parsed, split_all, with_rounding }
+import ./options
+import ./samples { described, holds_every_number, parsed, split_all, with_rounding }
 
 // Otherwise there would be no keypad for them, and the questions would run out at once.
 test "the questions for any base tell every binary candidate from every decimal one" {
@@ -153,6 +154,23 @@ test "every candidate has a check that the two rules for ties outside the family
         expect Set.of(final_checks([alone(device)])).has_all(Set.of(texts))
         expect not failing.has(checks.map(check => device.answer(check)))
       }
+    }
+  }
+}
+
+// A longer range only makes a question's numbers smaller.
+test "only a question on the widest displays gets as far as 1e18" {
+  set_time_limit(120s)
+  (width, limit) = each((25, "1e18"), (30, "1e23"))
+  for shortest in shortest_ranges(each(Base.all), :ceiling) {
+    if shortest.arithmetic.guard is not :exact or shortest.arithmetic.underflow is :error {
+      continue
+    }
+
+    device = Machine { ..shortest, display: Display { ..shortest.display, width } }
+    limited = described("{options.format(device)} --overflow {limit}")
+    for text in build([alone(device)]) + for_keyed_numbers([alone(device)]) {
+      expect limited.answer(parsed(text)) is not :error
     }
   }
 }

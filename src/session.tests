@@ -484,3 +484,46 @@ test "stopping early gives the limit in the description and the command, but not
 
   expect farewell == start(hp).farewell()
 }
+
+// Returns the prompts, up to the end of the questions.
+fn Session.prompts_for(edit self, device: Machine) -> List<Text> {
+  var prompts = List<Text>()
+  while @question is some(question) {
+    prompts.push(@prompt())
+    _ = @reply(device.answer(question.calculation).text())
+  }
+
+  prompts
+}
+
+test "a limit that no question reaches leaves the questions as they were" (seed: Int) {
+  set_time_limit(120s)
+  var rng = random.new(seed)
+  device = draw_machine(edit rng)
+  var plain = start(device)
+  var limited = start_with_limit(device, if device.display.width < 26 { "1e18" } else { "1e23" })
+  expect limited.prompts_for(device) == plain.prompts_for(device)
+}
+
+const short_and_wide = "--base 4 --digits 5 --guard exact --rounding chop --underflow flush"
+  + " --min-exponent -4 --display 30"
+
+test "a device is found even if a question would have reached its limit" {
+  limit = each("1e18", "4^37", "1.89e22")
+  device = described("{short_and_wide} --overflow {limit}")
+  var session = start_with_limit(device, limit)
+  _ = session.answer_all(device)
+  expect session.ending() == :identified
+  expect has_machine(session.evidence.survivors, device)
+}
+
+// The decimal rival chops 4^37 to just under that limit, so the question would make a check.
+test "a question isn't asked if one of its numbers overflows" {
+  (limit, is_asked) = each(("4^37", false), ("1.89e22", true))
+  device = described(short_and_wide)
+  rival = described(short_and_wide.replace("base 4", "base 10"))
+  groups = [device, rival].map(top => Group { top, lowest: -4 })
+  var session = Session.new(groups, 30, Limit.read(limit))
+  _ = session.reply("1/3 = {device.answer(parsed("1/3"))}")
+  expect session.skip_all().has("4^37 + 4^-4") == is_asked
+}
