@@ -284,7 +284,39 @@ spec fn is_in_range(number: Float, unit: Arithmetic) -> Bool {
     or number.significand.abs() >= unit.base.radix.power(unit.min_exponent - number.exponent)
 }
 
+// Whether the number is at least the threshold in magnitude.
+pub spec fn is_too_large(number: Float, unit: Arithmetic) -> Bool {
+  threshold = unit.overflow else return false
+  place = min(number.exponent, threshold.exponent)
+  Int(number.significand).abs() * unit.base.radix.power(number.exponent - place)
+    >= threshold.significand * unit.base.radix.power(threshold.exponent - place)
+}
+
+// Whether the threshold, if there is one, has just as many digits as the machine.
+pub spec fn has_normal_threshold(unit: Arithmetic) -> Bool {
+  threshold = unit.overflow else return true
+  unit.base.radix.power(unit.digits - 1)
+    <= threshold.significand
+    < unit.base.radix.power(unit.digits)
+}
+
 pub fn Arithmetic.store(self, number: Unrounded, rounding: Rounding) -> Outcome {
+  claim result.same_down_to <= @min_exponent
+  claim if result.value is some(value) { is_normal(value, @base, @digits) }
+  claim if has_normal_threshold(self) and result.value is some(value) {
+    not is_too_large(value, self)
+  }
+
+  // Overflow judges a number after it's rounded, and changes nothing else.
+  spec unlimited = @store_without_limit(number, rounding).value
+  claim if has_normal_threshold(self) {
+    if unlimited is some(value) and is_too_large(value, self) {
+      result.value is none
+    } else {
+      result.value == unlimited
+    }
+  }
+
   outcome = @store_without_limit(number, rounding)
   if outcome.value is some(value) and @overflows(value) {
     return Outcome { ..outcome, value: none }
@@ -295,6 +327,10 @@ pub fn Arithmetic.store(self, number: Unrounded, rounding: Rounding) -> Outcome 
 
 // The threshold has as many digits as the number, so the exponents decide unless they're equal.
 pub fn Arithmetic.overflows(self, number: Float) -> Bool {
+  proved require is_normal(number, @base, @digits)
+
+  claim if has_normal_threshold(self) { result == is_too_large(number, self) }
+
   threshold = @overflow else return false
   if number == zero { return false }
   if number.exponent != threshold.exponent { return number.exponent > threshold.exponent }

@@ -1,5 +1,10 @@
 // A whole device: an arithmetic, and the display that it's seen through.
-import ./arithmetic { Arithmetic, MinExponent, Operator, Outcome, lowest_min_exponent }
+part proofs/machine
+
+import ./arithmetic {
+  Arithmetic, MinExponent, Operator, Outcome, has_normal_threshold, is_too_large,
+  lowest_min_exponent,
+}
 import ./calculation { Calculation }
 import ./convert { convert_big }
 import ./digits { Float, Rounding, Unrounded, is_normal }
@@ -228,4 +233,28 @@ proof fn same_down_to_only_rises(unit: Arithmetic, program: [Instruction], done:
   if evaluate.given(unit, program).reaches(done + 1) {
     same_down_to_only_rises(unit, program, done + 1)
   }
+}
+
+// Whether, with no limit, instruction number `count` gives a number that's too large for the unit.
+spec fn step_is_too_large(unit: Arithmetic, program: [Instruction], count: Int) -> Bool {
+  evaluate(Arithmetic { ..unit, overflow: none }, program[..count]).value is some(number)
+    and is_too_large(number, unit)
+}
+
+// A calculation is an error if any of its numbers or steps would reach the threshold. Otherwise it
+// gives the same digits as with no limit.
+pub proof fn overflows_as_described(unit: Arithmetic, program: [Instruction]) {
+  spec unlimited = Arithmetic { ..unit, overflow: none }
+
+  require has_normal_threshold(unit)
+  require evaluate(unit, program) returns _, evaluate(unlimited, program) returns _
+  require every count in 1..program.size + 1 { evaluate(unlimited, program[..count]) returns _ }
+
+  claim if every count in 1..program.size + 1 { not step_is_too_large(unit, program, count) } {
+    evaluate(unit, program).value == evaluate(unlimited, program).value
+  } else {
+    evaluate(unit, program).value is none
+  }
+
+  overflows_later(unit, program, 0)
 }

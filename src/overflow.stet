@@ -32,6 +32,8 @@ pub fn Limit.reaches_place(self, place: Int) -> Bool {
 // The smallest number with this many digits that isn't below the limit. A machine's number reaches
 // the limit just if it reaches this one, so nothing is lost by rounding.
 pub fn Limit.threshold(self, base: Base, count: Int) -> Threshold {
+  claim base.radix.power(count - 1) <= result.significand < base.radix.power(count)
+
   rounded = convert_big(@number.whole, @number.exponent, @number.base, base, count)
     .round_to(base, count, :ceiling)
   Threshold { significand: Int(rounded.significand), exponent: i32(rounded.exponent) }
