@@ -29,3 +29,12 @@ limit=$(yes 9 | head -n 5000 | tr -d '\n')e9999
 "$PROGRAM" imitate --base 10 --digits 18 --guard exact --rounding chop --underflow flush \
   --min-exponent -1100 --display 30 --overflow "$limit" < in > out
 printf '9e14998\nerror\n' | diff - out
+
+# The same limit, which a session works out in every base and precision.
+"$PROGRAM" simulate $widest --overflow "$limit" > out
+grep -qF "whatfloat imitate $widest --overflow $limit" out
+
+code=0
+echo '1e9999*1e9999 = error' | "$PROGRAM" ask --display 30 --overflow "$limit" > out || code=$?
+test "$code" = 3
+grep -qF "a result of $limit or more is an error" out
