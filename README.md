@@ -54,6 +54,23 @@ numbers such as `1.5e-9`, and powers of the bases below, such as `2^-24`. On the
 `--` before a calculation that starts with `-(`. It exits with 2 for a bad command line, a
 calculation that it can't read, or failed input or output.
 
+## Overflow
+
+`ask`, `simulate` and `imitate` take `--overflow LIMIT`, for a device that shows an error from some
+size up. The limit is never deduced, so without the option nothing overflows.
+
+    $ whatfloat imitate --base 10 --digits 10 --guard exact --rounding half-up --underflow flush --min-exponent -99 --display 10 --overflow 1e100 '1e60*1e39' '1e60*1e60'
+    1e99
+    error
+
+LIMIT is one unsigned number, such as `1e100`, `1.7e38` or `2^127`, and is taken exactly. `imitate`
+needs at least 1, and the other two at least 1e18. A keyed number, or the result of any step, is an
+error if its size is LIMIT or more after its own rounding. The display's rounding doesn't count.
+
+`ask` and `simulate` give the limit in the description and the command, and calculations at the
+prompt obey it. So must any answer of your own. The questions are the same as without it, except that
+one on a display of 26 digits or more is left out if its large number would overflow.
+
 ## The candidates
 
 | Option | Values |
@@ -78,7 +95,7 @@ any base, and use `--rounding` for one that's left out. `no-guard` writes each f
 chops their product after `--digits` places, before a leading zero is shifted out. So with three
 decimal digits, `1*1.23` is 1.2.
 
-Overflow, signed zeros and functions such as square roots aren't modeled.
+Signed zeros and functions such as square roots aren't modeled.
 
 A device that's outside this table can pass for a candidate that gives the same answers. That goes
 for any other mixture of roundings, such as a decimal device that chops keyed numbers but rounds
@@ -111,8 +128,12 @@ Proved:
   `exact` sums round as their true values would.
 - In a calculation of one number or one operation, the keyed numbers and the result each go by their
   own rounding. Stringing operations into a longer calculation is only tested.
-- A result that's in range is only rounded. With `flush` or `error`, one becomes 0 or an error just
-  if it's still below the range once it's rounded. How `gradual` loses digits is only tested.
+- A result that neither underflows nor overflows is only rounded. With `flush` or `error`, one
+  underflows just if it's still below the range once it's rounded. How `gradual` loses digits is only
+  tested.
+- A calculation is an error if any of its numbers or steps, once rounded, reaches the machine's limit.
+  Otherwise it gives the same digits as with no limit. Reading LIMIT, converting it to the machine's
+  base and giving it to each candidate are only tested.
 - Of the scores that it's given, the planner picks the first lowest. Working them out is only tested.
 
 Checked on every run: before an imitation is offered, it does every supplied calculation again, and
@@ -130,6 +151,7 @@ Only tested:
   the choices are tried at every precision and guard.
 - Drawn devices take at most 22.5 questions on average, and none waits over two seconds for one.
   That's checked by slow/question_count.py, which has to be run by hand.
+- A limit that no question reaches leaves a session's questions as they were.
 - On a full disk, every command says so and exits with 2.
 - A report's table, count and command read back as just the candidates that are left, and its
   description has the right words for each option.
