@@ -111,30 +111,32 @@ has `half-down`.
 
 ## What's proved, and what's tested
 
-The proofs are about calls that return. That no calculation panics, as by overflowing a register, is
-only tested.
+The proofs cover the arithmetic inside a machine, and which candidates are kept. The way in and the way
+out are only tested: reading the options and what you type, converting a number into the machine's
+digits, rounding a result for the display, and printing a report and its `imitate` command. It's also
+only tested that no calculation crashes the program.
 
 Proved:
-- A candidate is eliminated only by an answer that it can't give. However answers are added and
-  dropped, those that are left are just the ones that give them all, when each does the calculations
-  by itself. The imitation is one of them. Reading what you type, and building the family that a
-  session starts from, are only tested.
-- For each answer, the program knows just which candidates give all the others, but not that one.
-  Turning those into the answers that a report points out is only tested.
+- However answers are added and dropped, the candidates that are left are just those that give every
+  answer, and the imitation is one of them. That a session starts with the whole family is only tested.
+- For each answer, the program knows just which candidates miss that one and give all the others.
+  Working out from this which answers may be wrong, or are unchecked, is only tested.
 - Rounding keeps a number's first digits, as many as the machine has, and picks the neighbor that
-  its rule calls for. Converting a number to or from another base is only tested.
+  its rule calls for.
 - An adder with 0 to 3 guard digits cuts off the smaller operand just that far below the larger
   one's last digit. A `no-guard` product is cut off as described above. Other products, quotients and
   `exact` sums round as their true values would.
-- In a calculation of one number or one operation, the keyed numbers and the result each go by their
-  own rounding. Stringing operations into a longer calculation is only tested.
-- A result that neither underflows nor overflows is only rounded. With `flush` or `error`, one
+- Keyed numbers, sums, products and quotients each go by their own rounding. That's proved for one
+  number, or one operation on two. Longer calculations, and a minus sign before a number, are only
+  tested.
+- A result that neither underflows nor overflows is only rounded. With `flush` or `error`, a result
   underflows just if it's still below the range once it's rounded. How `gradual` loses digits is only
   tested.
 - A calculation is an error if any of its numbers or steps, once rounded, reaches the machine's limit.
-  Otherwise it gives the same digits as with no limit. Reading LIMIT, converting it to the machine's
-  base and giving it to each candidate are only tested.
-- Of the scores that it's given, the planner picks the first lowest. Working them out is only tested.
+  Otherwise it gives the same digits as with no limit. That each machine gets the LIMIT that you typed
+  is only tested.
+- Once the possible questions are scored, the first with the best score is picked. Building them, and
+  scoring how well each divides the candidates, are only tested.
 
 Checked on every run: before an imitation is offered, it does every supplied calculation again, and
 has to give the same digits.
