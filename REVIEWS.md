@@ -1,5 +1,61 @@
 # Reviews
 
+## 2027-01-08, a second review, of 27b500f
+
+No new bug was found. The code hasn't changed since the review below, so its two bugs stand. Its bug 2
+also reaches past one step: base 16, 3 digits, 2 guard digits, `half-down`, `no-guard` products, `chop`
+quotients and `flush` below 16^-1102, on a chopping display of 23 digits, is described as `gradual`.
+
+### For the owner to decide
+
+- **A mixture that's outside the family can get its sums described wrongly, with no warning.** README.md
+  says that such a device can pass for a candidate. But rule 7 in NOTES.md says that it holds "with any
+  choices for products, quotients and keyed numbers", and that's true only of the family's choices.
+
+      whatfloat simulate --base 2 --digits 32 --guard exact --rounding half-even --product-rounding half-up --quotient-rounding half-up --key-rounding half-up --underflow flush --min-exponent -128 --display 10
+
+  This ends with one candidate, whose sums take "ties away from zero", and exit code 0. For
+  `1 + 2^-32 - 1`, the device gives 0 and the imitation 4.656612873e-10. They differ on 135 of 2,000
+  sums of two prices. With `--rounding half-down`, the sums are called "toward zero", with 1 guard
+  digit, and the imitation gives 846.2299998 for `756.57 + 89.66`, where the device gives 846.23. Sums
+  were misnamed for 6 of 1,161 devices that had nearest sums and freely drawn other roundings.
+  Should sums be right whatever the other operations do, or should rule 7 say less?
+- **An answer that's kept after a drop can make a false contradiction.** NOTES.md says that such an
+  answer may depend on how the device rounds a keyed number. But the instructions say to build a power
+  by halving and squaring, and a decimal device then rounds at each step. Take 7 decimal digits, an
+  `exact` adder, `half-up`, `no-guard` products, `chop` quotients and `error` below 1e-99, at
+  `ask --display 7`. The slip `1.74623e-10` on question 1 leads to `2^-11`, which it builds as
+  4.88281e-4. After `drop 1`, true answers end in a contradiction, which points out that one. This
+  happened in 2 of 174 sessions that a slip led to a power of 2, and none ended with a wrong machine.
+  Should a drop also take back the answers whose numbers the device can't hold?
+- **A device that overflows early can be called contradictory, and `ask` can't be given its limit.**
+  With 6 decimal digits, no guard digits, `chop`, `flush` below 1e-5 and overflow at 1e6, the true
+  answer to `1e5 + 5 + 9e5 - 1e6` is `error`, which ends in a contradiction. Skipping that question,
+  and the four like it that follow, gets the right machine, but nothing suggests it. IEEE half
+  precision, and like devices with 8, 10 and 12 digits, ended without a contradiction.
+- **A long list of recorded results is slow to paste at the start.** 500 lines such as
+  `756.57 + 89.66 = 846.23` took 30 to 40 seconds on four cores at `ask --display 10`, since they leave
+  190 million candidates. Once the device is identified, 1,000 take a second, but the whole report is
+  printed after each one, which made 540,000 lines.
+
+### What else was tried, with no bug found
+
+- Rule 9, against builds of 10fc038, 3e68e28, 84fedcb and b077cee: 240,000 drawn calculations gave the
+  same digits. Without `--overflow`, 100 simulated sessions matched b077cee's byte for byte.
+- 360 reports after an early `done`. Each table added up to its count, had the device just once, and
+  started with the imitation. 40 candidates from each gave every answer in test/model.py.
+- About 1,000 true sessions, mostly at the family's corners, half of them opened by answers of the
+  user's own. None ended in a contradiction or left an answer unchecked.
+- 681 devices with ties toward minus infinity or an odd digit, and the family's choices otherwise, half
+  of them opened the same way. All ended in a contradiction.
+- 584 devices that are well outside the family, with ranges down to an exponent of -16382, too many or
+  too few digits, 4 to 8 guard digits, or bases from 32 to 65536. All but the one above ended in a
+  contradiction.
+- Skipping every question after the first, and first answers that leave every binary precision. On an
+  idle machine, the longest wait was 3.6 seconds, after five answers of my own.
+- `ask` and `imitate` on a terminal, with Ctrl-D in the middle of a line, misspelled answers and bad
+  numbers for `drop`. Also `imitate` driven a line at a time through pipes, and a folder as input.
+
 ## 2027-01-08, of 8ded9ec
 
 Below, DEVICE is `--base 10 --digits 10 --guard exact --rounding half-up --underflow flush
