@@ -1,13 +1,5 @@
 # Notes
 
-## Open questions about the spec
-`--overflow` was to leave the questions alone, and just be handed on to the imitation. In two places
-that would break rules 1, 2 and 5, so every candidate has the limit too. Is that what you want?
-- An answer of your own may reach the limit. With 1e100, `1e60*1e60 = error` is accepted, and
-  `1e60*1e60 = 1e120` is a contradiction, since the imitation couldn't give it.
-- One question on the display can pass 1e18, as `4^37 + 4^-4` does. That takes a display of 26
-  digits or more, on a device of about 13 bits or fewer. It isn't asked if its large number overflows.
-
 ## Rules that must always hold
 1. The imitation gives every answer that I supplied, digit for digit.
 2. A candidate is eliminated only by an answer that it can't produce.
@@ -67,6 +59,10 @@ that would break rules 1, 2 and 5, so every candidate has the limit too. Is that
   `error` judge a result after that rounding.
 - The limit for overflow is the number alone, with no spaces or parentheses around it. The command
   and the description's `Overflow` row give it as I typed it, and the table has no column for it.
+- Every candidate has the limit, so my own answers have to obey it. With 1e100, `1e60*1e60 = error` is
+  accepted, and `1e60*1e60 = 1e120` is a contradiction, since the imitation couldn't give it.
+- A question isn't asked if one of its numbers would overflow. Only one on the display can pass 1e18,
+  as `4^37 + 4^-4` does, and that takes 26 digits or more shown, on a device of about 13 bits or fewer.
 - `imitate` stops with exit code 2 at the first calculation that it can't read.
 - Output that's lost, as on a full disk, ends any command with a message and exit code 2. But a
   closed pipe ends `imitate` and `--help` quietly, with 141.
