@@ -23,6 +23,10 @@ fn expect_answers(options: Str, cases: [(Str, Str)]) {
   })
 }
 
+test "nothing that's given to imitate has a label" with scenarios {
+  expect_answers(hp, [("2. - 1", "1"), ("2. -3e5", "-299998"), ("12. * 2", "24")])
+}
+
 const three_digits = "--base 10 --digits 3 --guard exact --min-exponent -9 --display 3"
 
 test "half-down takes a tie toward zero" with scenarios {
@@ -318,6 +322,35 @@ test "an impossible answer gets no imitation" with scenarios {
     result = run_command("ask --display 10", input: "1 + 1 = 3\n")
     expect result.exit_code == 1 and not result.stdout.contains("whatfloat imitate")
     expect result.stdout.contains("1. 1 + 1 = 3, where the other answers allow 2\n")
+  })
+}
+
+// What hp shows for its first four questions, as a report gives them.
+const first_answers: List<Text> = [
+  "(-10/7 + 1)*7 + 3 = -3e-9",
+  "-3e5 - (5e-5 + 1e-5) - (5e-5 + 1e-6) - (5e-5 + 1e-7) - (5e-5 + 1e-8) + 3e5 = -4e-4",
+  "-3e5 + (5e-5 + 1e-5) + (5e-5 + 1e-6) + (5e-5 + 1e-7) + (5e-5 + 1e-8) + 3e5 = 4e-4",
+  "7/4*(1 + 1e-9) - 7/4 = 2e-9",
+]
+
+const plain_list = first_answers.map(answer => "  {answer}").join("\n")
+const numbered_list = List.filled_by(4, at => "  {at + 1}. {first_answers[at]}").join("\n")
+
+// Expects the report on just those four answers, with none of them checked.
+fn expect_first_answers(result: CommandResult) {
+  expect result.exit_code == 3 and result.stdout.contains("\n16,425 candidates are left")
+  expect result.stdout.contains("that was supplied:\n\n{plain_list}\n\n")
+  expect result.stdout.contains("may be hidden:\n\n{numbered_list}\n\n")
+}
+
+test "a contradiction's answers can be pasted, apart from the one that it doubts" with scenarios {
+  set_time_limit(120s)
+  doubted = "= 2e-8, where the other answers allow 2e-9 or 1e-9 or 0"
+  input = "{numbered_list.replace("= 2e-9", doubted)}\n2e-9\ndone\n"
+  with_tool(() => {
+    result = run_command("ask --display 10", input: input)
+    expect_first_answers(result)
+    expect result.stdout.contains("{doubted}\nType a number, error, skip,")
   })
 }
 

@@ -29,6 +29,7 @@ test "ends with a description, and then works as the imitation" {
   expect session.answer_all(hp).contains("One candidate is left")
   expect session.ending() == :identified and session.farewell() == ""
   expect session.reply("1/3*3") == "0.9999999999\n"
+  expect session.reply("2. - 1") == "1\n"
   expect session.reply("1/") == "That isn't a calculation: expected a number.\n"
 }
 
@@ -374,6 +375,27 @@ test "an answer that a report shows can be pasted back" {
   var resumed = start(hp)
   expect resumed.reply("  1e9999*10 = 1e10000") == ""
   expect resumed.evidence.survivors == session.evidence.survivors
+}
+
+// What a new session records for the line, or else its reply.
+fn taken_as(line: Str) -> Text {
+  var session = start(hp)
+  reply = session.reply(line)
+  entry = session.evidence.entries.first() else return reply.trim()
+  "answer {entry.number}: {entry.answer}"
+}
+
+test taken_as {
+  "12. 1/0 = error" => "answer 1: 1/0 = error"
+  "2. -1 = -1"      => "answer 1: -1 = -1"
+  "7. 2. - 1 = 1"   => "answer 1: 2. - 1 = 1"
+  "2.-1 = 1"        => "answer 1: 2.-1 = 1"
+  "2.5 - 1 = 1.5"   => "answer 1: 2.5 - 1 = 1.5"
+  "-2. + 1 = -1"    => "answer 1: -2. + 1 = -1"
+  "1 + 2. - 1 = 2"  => "answer 1: 1 + 2. - 1 = 2"
+  ". 1 = 1"         => "That isn't a calculation: expected a number."
+  "1. 2. 3 = 3"     => "That isn't a calculation: expected one of + - * /."
+  "1. 0"            => "Type a number, error, skip, drop N, done or CALCULATION = ANSWER."
 }
 
 const single = "--base 2 --digits 24 --guard exact --rounding half-even"
