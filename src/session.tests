@@ -279,6 +279,10 @@ fn draw_candidates(edit rng: random.Rng, device: Machine) -> List<Group> {
 
 type Action = answer | slip | skip | volunteer | drop
 
+fn draw_action(edit rng: random.Rng) -> Action {
+  Action.all[rng.weighted([3.0, 1.0, 1.0, 0.5, 1.0]) else panic("they're positive")]
+}
+
 fn User.act(edit self, edit session: Session, action: Action, edit rng: random.Rng) {
   evidence = session.evidence
   question = session.question?.calculation
@@ -319,8 +323,7 @@ test "whatever is skipped or dropped, each question is the best one, and its num
   var session = Session.new(draw_candidates(edit rng, device), device.display.width)
   for _ in 0..rng.below(12) {
     user.judge(session)
-    action = Action.all[rng.weighted([3.0, 1.0, 1.0, 0.5, 1.0]) else panic("they're positive")]
-    user.act(edit session, action, edit rng)
+    user.act(edit session, draw_action(edit rng), edit rng)
   }
 
   for number in user.slips { _ = session.reply("drop {number}") }
@@ -396,6 +399,50 @@ test taken_as {
   ". 1 = 1"         => "That isn't a calculation: expected a number."
   "1. 2. 3 = 3"     => "That isn't a calculation: expected one of + - * /."
   "1. 0"            => "Type a number, error, skip, drop N, done or CALCULATION = ANSWER."
+}
+
+// A calculation that may well start as a label does.
+fn draw_spelling(edit rng: random.Rng) -> Text {
+  ["2.", "12.", "2", "2.5"][rng.below(4)] + ["", " - 1", "-1", " / 3", " * 3. + 1"][rng.below(5)]
+}
+
+// A session that's stopped anywhere, and may be contradictory.
+fn draw_session(edit rng: random.Rng) -> Session {
+  device = draw_machine(edit rng)
+  var user = User { device }
+  var session = Session.new(draw_candidates(edit rng, device), device.display.width)
+  own = parsed(draw_spelling(edit rng))
+  _ = session.record(Answer { calculation: own, reading: device.answer(own) })
+  for _ in 0..rng.below(12) { user.act(edit session, draw_action(edit rng), edit rng) }
+  if rng.chance(0.2) { _ = session.reply("777") }
+  session
+}
+
+fn Session.restarted(self) -> Session { Session.new(@evidence.candidates, @width) }
+
+fn Session.answers(self) -> List<Text> { @evidence.entries.map(entry => entry.answer.text()) }
+
+// The report's paragraphs of answers. The first has them all, and a second has the unchecked ones.
+fn Session.reported_lists(self) -> List<Text> {
+  paragraphs = report.conclusion(@evidence, false).split_text("\n\n").map(lines => "{lines}")
+  paragraphs.filter(lines => lines.contains(" = ") and not lines.contains(", where"))
+}
+
+fn Session.paste(edit self, lines: Str) {
+  for line in lines.lines() { _ = @reply(line) }
+}
+
+test "each list of answers in any report pastes back as just those answers" (seed: Int) {
+  set_time_limit(120s)
+  var rng = random.new(seed)
+  session = draw_session(edit rng)
+  unchecked = session.evidence.entries.filter(entry => not entry.rivals.is_empty())
+  meant = [session.answers(), unchecked.map(entry => entry.answer.text())]
+  for at, list in session.reported_lists() {
+    var resumed = session.restarted()
+    resumed.paste(list)
+    expect Set.of(resumed.answers()) == Set.of(meant[at])
+  }
 }
 
 const single = "--base 2 --digits 24 --guard exact --rounding half-even"
