@@ -50,6 +50,8 @@
 - While the answers are contradictory, no more are accepted until one is dropped.
 - An answer keeps its number when another is dropped. A skipped question is never asked again,
   and candidates that only it would divide are listed as ones that the questions couldn't separate.
+- An answer that starts as a label does, such as `2. - 1 = 1`, has its number in every list of a
+  report, so that it can be pasted back.
 - If several candidates are left, the imitation is the first one listed, with its highest
   min-exponent. At the prompt, it says when the others would answer differently.
 - A decimal display that hides no digits never rounds, so its rounding is listed as `any`.

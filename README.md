@@ -32,6 +32,11 @@ which skips them all. If you've already answered, drop that answer first.
 | `drop 4` | take back answer 4 |
 | `done`, or end the input | stop, and see what's known |
 
+A `CALCULATION = ANSWER` line may start with one label of digits, a full stop and a space, as in
+`4. 2/3 = 0.6666666667`. The label is ignored, and the answer takes the session's next number.
+`2.-1 = 1` has no label, and neither has a line without `=`, or anything given to `imitate`. A line
+that ends ", where the other answers allow …" is refused.
+
 The report describes the device, and gives the command that imitates it. You can also try
 calculations on the imitation at the prompt. If several candidates are left, all are listed. If no
 candidate gives all the answers, it shows which one may be wrong, and what the others allow there.

@@ -88,7 +88,7 @@ fn Session.obey(edit self, line: Str) -> Text {
     return "That wasn't used, since the answers are contradictory.\n"
   }
 
-  if line.cut('=') is (asked, some(shown)) {
+  if report.without_label(line).cut('=') is (asked, some(shown)) {
     answer = Answer { calculation: calculation.parse(asked), reading: parse_reading(shown, @width) }
     @volunteered.push(answer.calculation.text)
     return @record(answer)
