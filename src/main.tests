@@ -354,6 +354,17 @@ test "a contradiction's answers can be pasted, apart from the one that it doubts
   })
 }
 
+test "pasting both of a report's lists checks nothing" with scenarios {
+  set_time_limit(120s)
+  with_tool(() => {
+    result = run_command("ask --display 10", input: "{plain_list}\n{numbered_list}\ndone\n")
+    expect_first_answers(result)
+    for at, answer in first_answers {
+      expect result.stdout.contains("{answer}\nThat's answer {at + 1} already.\n\nQuestion 5,")
+    }
+  })
+}
+
 const session_with_limit = """
   Do each calculation on the device, with * and / before + and -, and otherwise from left to right.
   Build a power such as 2^-24 exactly, by halving and squaring, and not with a power key.

@@ -445,6 +445,45 @@ test "each list of answers in any report pastes back as just those answers" (see
   }
 }
 
+test "a slip that's supplied twice is still noticed" {
+  var session = start(hp)
+  session.paste("10 + 5e-9 = 10\n10 + 5e-9 = 10")
+  ending = session.answer_all(hp)
+  expect session.ending() == :contradicted
+  expect ending.contains("1. 10 + 5e-9 = 10, where the other answers allow 10.00000001")
+}
+
+test "a repeat may be spaced and written differently, but another answer isn't one" {
+  var session = start(hp)
+  _ = session.reply("10 + 5e-9 = 10")
+  repeat = each("10+5e-9=1.0e1", "4.  10 \t+ 5e-9 = 10.0")
+  expect session.reply(repeat) == "That's answer 1 already.\n"
+  expect session.reply("17. 10 + 5e-9 = 10.00000001").contains("\n  2. 10 + 5e-9 = 10.00000001\n")
+
+  expect session.ending() == :contradicted
+  expect session.reply(repeat) == "That's answer 1 already.\n"
+  expect session.reply("10 + = 10").starts_with("That wasn't used")
+}
+
+test "an answer that was dropped can be supplied again" {
+  var session = start(hp)
+  session.paste("12. 1/0 = error\ndrop 1")
+  expect session.reply("1. 1/0 = error") == ""
+  expect session.reply("1/0 = error") == "That's answer 2 already.\n"
+}
+
+test "when a calculation is asked again, only the answer by itself is a check" {
+  var session = start(hp)
+  _ = session.reply("2/3 = 0.6666666667")
+  while session.calculation().text != "2/3" { _ = session.reply("skip") }
+  expect session.reply("2/3 = 0.6666666667") == "That's answer 1 already.\n"
+  expect session.farewell().contains("Nothing has checked")
+
+  expect not session.reply("0.6666666667").contains("Nothing has checked")
+  expect session.ending() == :identified and session.evidence.entries.size == 2
+  expect session.reply("2. 2/3 = 0.6666666667") == "That's answer 1 already.\n"
+}
+
 const single = "--base 2 --digits 24 --guard exact --rounding half-even"
 const single_range = "--underflow flush --min-exponent -126 --display 9"
 
