@@ -2,6 +2,7 @@ import random
 import ./arithmetic { Arithmetic }
 import ./digits { Base }
 import ./display { Reading }
+import ./evidence { Entry }
 import ./machine { Machine }
 import ./questions
 import ./samples {
@@ -422,6 +423,10 @@ fn Session.restarted(self) -> Session { Session.new(@evidence.candidates, @width
 
 fn Session.answers(self) -> List<Text> { @evidence.entries.map(entry => entry.answer.text()) }
 
+fn Session.unchecked(self) -> List<Entry> {
+  @evidence.entries.filter(entry => not entry.rivals.is_empty())
+}
+
 // The report's paragraphs of answers. The first has them all, and a second has the unchecked ones.
 fn Session.reported_lists(self) -> List<Text> {
   paragraphs = report.conclusion(@evidence, false).split_text("\n\n").map(lines => "{lines}")
@@ -436,13 +441,39 @@ test "each list of answers in any report pastes back as just those answers" (see
   set_time_limit(120s)
   var rng = random.new(seed)
   session = draw_session(edit rng)
-  unchecked = session.evidence.entries.filter(entry => not entry.rivals.is_empty())
-  meant = [session.answers(), unchecked.map(entry => entry.answer.text())]
+  meant = [session.answers(), session.unchecked().map(entry => entry.answer.text())]
   for at, list in session.reported_lists() {
     var resumed = session.restarted()
     resumed.paste(list)
     expect Set.of(resumed.answers()) == Set.of(meant[at])
   }
+}
+
+fn Session.unchecked_numbers(self) -> List<Int> { @unchecked().map(entry => entry.number) }
+
+test "pasting a report with its numbers, or more than once, is the same as pasting it once" (
+  seed: Int,
+) {
+  set_time_limit(120s)
+  var rng = random.new(seed)
+  session = draw_session(edit rng)
+  var once = session.restarted(), often = session.restarted()
+  for answer in session.answers() {
+    unspaced = answer.replace(" ", "")
+    once.paste(unspaced)
+    for _ in 0..rng.between(1, 3) {
+      often.paste(if rng.chance(0.5) { "{rng.below(30)}. {answer}" } else { unspaced })
+    }
+  }
+
+  for list in session.reported_lists() { often.paste(list) }
+  expect often.unchecked_numbers() == once.unchecked_numbers()
+  expect often.evidence.survivors == once.evidence.survivors
+
+  // Nor does it change the session that gave the report.
+  var continued = copy session
+  for list in session.reported_lists() { continued.paste(list) }
+  expect continued == session
 }
 
 test "a slip that's supplied twice is still noticed" {
