@@ -47,7 +47,8 @@
   in a calculation, or from -10^15 to 10^15 in an answer.
 - A check may repeat a calculation that I volunteered, a question on keyed numbers, or one whose
   numbers every remaining candidate holds. The report names any answer that nothing has checked.
-- While the answers are contradictory, no more are accepted until one is dropped.
+- While the answers are contradictory, no more are accepted until one is dropped. A repeat is still
+  told its number.
 - An answer keeps its number when another is dropped. A skipped question is never asked again,
   and candidates that only it would divide are listed as ones that the questions couldn't separate.
 - An answer that starts as a label does, such as `2. - 1 = 1`, has its number in every list of a

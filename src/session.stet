@@ -82,14 +82,14 @@ pub fn Session.reply(edit self, line: Str) -> Text {
 fn Session.obey(edit self, line: Str) -> Text {
   if line.is_empty() { return "" }
   if line.strip_prefix("drop") is some(number) { return @drop_answer(number.trim()) }
+  if @repeated_number(line) is some(number) { return "That's answer {number} already.\n" }
 
   // Stopping at the first contradiction means that dropping one answer can always end it.
   if @ending() is :contradicted {
     return "That wasn't used, since the answers are contradictory.\n"
   }
 
-  if report.without_label(line).cut('=') is (asked, some(shown)) {
-    answer = Answer { calculation: calculation.parse(asked), reading: parse_reading(shown, @width) }
+  if @read_answer(line) is some(answer) {
     @volunteered.push(answer.calculation.text)
     return @record(answer)
   }
@@ -107,6 +107,26 @@ fn Session.obey(edit self, line: Str) -> Text {
 
   @record(Answer { calculation: question.calculation, reading: parse_reading(line, @width) })
 }
+
+// Reads CALCULATION = ANSWER, and returns none if there's no equals sign.
+fn Session.read_answer(self, line: Str) -> Answer? {
+  (asked, some(shown)) = report.without_label(line).cut('=') else return none
+  Answer { calculation: calculation.parse(asked), reading: parse_reading(shown, @width) }
+}
+
+// The number of the first answer that the line repeats. A whole line may just have been pasted
+// again, so recording it would let a slip check itself.
+fn Session.repeated_number(self, line: Str) -> Int? {
+  answer = try (@read_answer(line) catch _ { return none })
+  @evidence.entries.first_where(entry => is_repeat(answer, entry.answer))?.number
+}
+
+fn is_repeat(answer: Answer, earlier: Answer) -> Bool {
+  answer.reading == earlier.reading
+    and unspaced(answer.calculation.text) == unspaced(earlier.calculation.text)
+}
+
+fn unspaced(text: Str) -> Text { text.words().list().join("") }
 
 fn Session.record(edit self, answer: Answer) -> Text {
   @evidence.add(answer)
