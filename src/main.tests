@@ -442,7 +442,7 @@ const session_with_limit = """
     Sums           to nearest, with ties away from zero
     Products       to nearest, with ties away from zero
     Quotients      to nearest, with ties away from zero
-    Keyed numbers  to nearest, with ties away from zero
+    Keyed numbers  to nearest, with ties away from zero (assumed from the sums)
     Underflow      a result below 10^-99 becomes 0
     Overflow       a result of 1e100 or more is an error
     Display        10 decimal digits, with none hidden

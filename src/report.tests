@@ -62,6 +62,10 @@ test "a report's table, count and command read back as the survivors" (seed: Int
   expect described(command.trim_prefix("whatfloat imitate ")) == listed[0].top
 }
 
+fn row_of(device: Machine, name: Str) -> Text {
+  describe(device).lines().filter_map(line => line.strip_prefix(name)).join("").trim()
+}
+
 // What the description says of the machine whose option has this value.
 fn says(option: Str, value: Str, row: Str) -> Text {
   others =
@@ -69,8 +73,7 @@ fn says(option: Str, value: Str, row: Str) -> Text {
       + " --product-rounding floor --quotient-rounding floor --key-rounding floor"
   words = others.split_text("--")
     .map(pair => if pair.starts_with("{option} ") { "{option} {value} " } else { "{pair}" })
-  description = describe(described("{words.join("--")} --min-exponent -99 --display 10"))
-  description.lines().filter_map(line => line.strip_prefix(row)).join("").trim()
+  row_of(described("{words.join("--")} --min-exponent -99 --display 10"), row)
 }
 
 test says {
@@ -91,10 +94,21 @@ test says {
   "product-rounding", "no-guard", "Products"  => "toward zero, with no guard digit"
   "product-rounding", "ceiling", "Products"   => "toward plus infinity"
   "quotient-rounding", "ceiling", "Quotients" => "toward plus infinity"
-  "key-rounding", "ceiling", "Keyed numbers"  => "toward plus infinity"
+  "key-rounding", "ceiling", "Keyed numbers"  => "toward plus infinity (assumed from the sums)"
   "underflow", "flush", "Underflow"           => "a result below 10^-99 becomes 0"
   "underflow", "gradual", "Underflow"         => "a result below 10^-99 loses digits one by one"
   "underflow", "error", "Underflow"           => "a result below 10^-99 is an error"
   "display-rounding", "half-up", "Display"    => "10 decimal digits, rounded to nearest, with ties away from zero"
   "digits", "10", "Display"                   => "10 decimal digits, with none hidden"
+}
+
+fn keyed_row(options: Str) -> Text {
+  device = described("{options} --guard 1 --underflow flush --min-exponent -99 --display 7")
+  row_of(device, "Keyed numbers")
+}
+
+test keyed_row {
+  "--base 100 --digits 5 --rounding chop" => "toward zero (assumed from the sums)"
+  "--base 2 --digits 24 --rounding floor" => "toward minus infinity (assumed from the sums)"
+  "--base 16 --digits 6 --rounding chop"  => "toward zero"
 }
