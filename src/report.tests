@@ -1,4 +1,5 @@
 import random
+import ./digits { Base }
 import ./family { Answer, Group }
 import ./samples {
   are_same_groups, described, draw_machine, hp, near, parsed, read_table, system_360,
@@ -111,4 +112,26 @@ test keyed_row {
   "--base 100 --digits 5 --rounding chop" => "toward zero (assumed from the sums)"
   "--base 2 --digits 24 --rounding floor" => "toward minus infinity (assumed from the sums)"
   "--base 16 --digits 6 --rounding chop"  => "toward zero"
+}
+
+test "a rounding is called assumed just if no candidate differs in it alone" (base: Base) {
+  all = family.in_base(base, 3).map(group => group.top)
+  peers = all.filter(device => device.arithmetic.digits == all[0].arithmetic.digits)
+  row = each("Products", "Quotients", "Keyed numbers")
+  by_the_rest = peers.group_by(device => {
+    var rest = device
+    match row {
+      "Products" => rest.arithmetic.product_rounding = :no_guard
+      "Quotients" => rest.arithmetic.quotient_rounding = :chop
+      else => rest.arithmetic.key_rounding = :chop
+    }
+
+    rest
+  })
+
+  for _, choices in by_the_rest {
+    for device in choices {
+      expect row_of(device, row).ends_with(" (assumed from the sums)") == (choices.size == 1)
+    }
+  }
 }
