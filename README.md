@@ -45,6 +45,9 @@ The report describes the device, and gives the command that imitates it. You can
 calculations on the imitation at the prompt. If several candidates are left, all are listed. If no
 candidate gives all the answers, it shows which one may be wrong, and what the others allow there.
 
+In bases 10 and 100, or with `floor` sums, a candidate has only one choice for keyed numbers. No
+question tests it, so the description's row for them ends with "(assumed from the sums)".
+
 To watch a whole session, have a simulated device answer:
 
     whatfloat simulate --base 16 --digits 6 --guard 1 --rounding chop --underflow flush --min-exponent -65 --display 7

@@ -74,7 +74,7 @@ fn choices_beside(sums: Rounding) -> List<Rounding> {
 }
 
 // A keyed number has no sign yet, so floor already chops it.
-fn key_choices(base: Base, sums: Rounding) -> List<Rounding> {
+pub fn key_choices(base: Base, sums: Rounding) -> List<Rounding> {
   if base.is_decimal() or sums is :floor { [sums] } else { choices_beside(sums) }
 }
 

@@ -134,7 +134,7 @@ fn describe(device: Machine, limit: Limit? = none) -> Text {
     ["Sums", unit.rounding.meaning],
     ["Products", describe_products(unit)],
     ["Quotients", unit.quotient_rounding.meaning],
-    ["Keyed numbers", unit.key_rounding.meaning],
+    ["Keyed numbers", describe_keyed_numbers(unit)],
     ["Underflow", "a result below {least} {unit.underflow.meaning}"],
   ]
   if limit is some(typed) {
@@ -158,4 +158,10 @@ fn describe_products(unit: Arithmetic) -> Text {
     :from_exact(rounding) => rounding.meaning
     :no_guard => "toward zero, with no guard digit"
   }
+}
+
+// If there was only one choice, no question was asked about it.
+fn describe_keyed_numbers(unit: Arithmetic) -> Text {
+  is_assumed = family.key_choices(unit.base, unit.rounding).size == 1
+  unit.key_rounding.meaning + if is_assumed { " (assumed from the sums)" } else { "" }
 }
