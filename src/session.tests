@@ -216,6 +216,21 @@ test "no device passes for a candidate with a longer range" (seed: Int, is_error
   expect session.ending() == :contradicted
 }
 
+test "sums aren't given the rule of the other operations" {
+  set_time_limit(120s)
+  binary = "--base 2 --digits 32 --guard exact --product-rounding half-up"
+    + " --quotient-rounding half-up --key-rounding half-up"
+    + " --underflow flush --min-exponent -128 --display 10"
+  hexadecimal = "--base 16 --digits 4 --guard 0 --product-rounding no-guard"
+    + " --quotient-rounding ceiling --key-rounding chop"
+    + " --underflow gradual --min-exponent -1100 --display 28"
+  (others, sums) = each((binary, "half-even"), (binary, "half-down"), (hexadecimal, "half-ceiling"))
+  device = described("{others} --rounding {sums}")
+  var session = Session.new(family.whole(device.display.width), device.display.width)
+  _ = session.answer_all(device)
+  expect session.ending() == :contradicted
+}
+
 // A user, who remembers what they've typed.
 data User {
   device: Machine,
