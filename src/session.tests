@@ -1,13 +1,13 @@
 import random
-import ./arithmetic { Arithmetic }
-import ./digits { Base }
+import ./arithmetic { Arithmetic, Guard, ProductRounding }
+import ./digits { Base, Rounding }
 import ./display { Reading }
 import ./evidence { Entry }
 import ./machine { Machine }
 import ./questions
 import ./samples {
   described, double, draw_in_base, draw_machine, has_machine, holds_every_number, hp, near, parsed,
-  split_all,
+  split_all, with_rounding,
 }
 
 fn start(device: Machine) -> Session { Session.new(near(device), device.display.width) }
@@ -229,6 +229,59 @@ test "sums aren't given the rule of the other operations" {
   var session = Session.new(family.whole(device.display.width), device.display.width)
   _ = session.answer_all(device)
   expect session.ending() == :contradicted
+}
+
+// Answers truly for the candidate, and returns those of the others that would answer alike.
+fn passing_for(candidate: Machine, others: [Machine]) -> List<Machine> {
+  var session = start(candidate)
+  session.expect_to_find(candidate)
+  var passing = others.map(top => Group { top, lowest: top.arithmetic.min_exponent })
+  for entry in session.evidence.entries { passing = family.sift(passing, entry.answer).agreeing }
+  passing.map(group => group.top)
+}
+
+// The device, with each mixture that `simulate` accepts for its other operations.
+fn every_mixture(device: Machine) -> List<Machine> {
+  products = Rounding.all.map(rounding => ProductRounding.from_exact(rounding)) + [:no_guard]
+  products.flat_map(product_rounding => Rounding.all.flat_map(quotient_rounding => {
+    Rounding.all.map(key_rounding => {
+      unit = Arithmetic { ..device.arithmetic, product_rounding, quotient_rounding, key_rounding }
+      Machine { ..device, arithmetic: unit }
+    })
+  }))
+}
+
+// The rule for sums, or the one that it equals in base 2 with no guard digits.
+fn visible_rule(unit: Arithmetic) -> Rounding {
+  match (unit.base, unit.guard, unit.rounding) {
+    (:binary, :no_digits, :half_down) => :chop
+    (:binary, :no_digits, :half_ceiling) => :ceiling
+    else => unit.rounding
+  }
+}
+
+// Rule 7 in NOTES.md. A device is described as a candidate just if it gives all of that one's
+// answers, so one session tries thousands of devices.
+test "sums that round to nearest never pass for another rule, whatever the rest does" (
+  rounding: Rounding,
+  guard: Guard,
+) {
+  set_time_limit(120s)
+  var rng = random.new(10 * Int(rounding) + Int(guard))
+  var candidate = with_rounding(draw_machine(edit rng), rounding)
+  candidate.arithmetic.guard = guard
+  adders = Guard.all.flat_map(other_guard => {
+    [Rounding.half_up, :half_even, :half_down, :half_ceiling].map(sums => {
+      Arithmetic { ..candidate.arithmetic, guard: other_guard, rounding: sums }
+    })
+  })
+
+  others = adders
+    .filter(unit => unit.rounding != rounding)
+    .flat_map(arithmetic => every_mixture(Machine { ..candidate, arithmetic }))
+  for device in passing_for(candidate, others) {
+    expect visible_rule(device.arithmetic) == visible_rule(candidate.arithmetic)
+  }
 }
 
 // A user, who remembers what they've typed.
