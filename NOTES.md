@@ -11,7 +11,8 @@
 6. Each candidate does the arithmetic that its description says, in integers alone.
 7. Sums that round to nearest are never described with another rule for ties, if I answer truly and
    skip nothing. That goes for all six: away from zero, toward zero, to an even or an odd digit, and
-   toward plus or minus infinity. It holds with any choices for products, quotients and keyed numbers.
+   toward plus or minus infinity. It holds with every mixture that `simulate` accepts for products,
+   quotients and keyed numbers: sums get their own rule, or the session ends in a contradiction.
    The exception is base 2 with no guard digits, where a sum is only ever rounded on a tie. Every
    candidate that fits is then listed, with `half-down` after `chop` and `half-ceiling` after
    `ceiling`. A device that gives just the answers of `floor` or `to-odd` is described as that.

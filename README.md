@@ -112,8 +112,11 @@ Signed zeros and functions such as square roots aren't modeled.
 A device that's outside this table can pass for a candidate that gives the same answers. That goes
 for any other mixture of roundings, such as a decimal device that chops keyed numbers but rounds
 sums. One with more than 3 guard digits is told from `exact` only as far down as its range lets a
-question look. So try a few results that matter to you on the imitation. A device whose sums take
-ties toward minus infinity, or to an odd digit, ends in a contradiction if you skip nothing.
+question look. So try a few results that matter to you on the imitation.
+
+If you skip nothing, sums that round to nearest get their own rule or a contradiction, however the
+other operations round. The last checks see to that, by sums alone. A device whose sums take ties
+toward minus infinity, or to an odd digit, ends in a contradiction.
 
 Base 2 with no guard digits is the exception, since its sums are only ever rounded on a tie. Those
 two rules then add just as `floor` and `to-odd` do, `half-down` as `chop` does, and `half-ceiling` as
@@ -163,6 +166,9 @@ Only tested:
   choices for products, quotients and keyed numbers. Both have the exception in base 2 that's given
   above. Whole sessions try all six rules in each base, and the questions that separate the rules and
   the choices are tried at every precision and guard.
+- With any other mixture, such sums get their own rule or a contradiction, with the same exception.
+  All 576 mixtures are tried against one session for each rounding and guard. The sums that tell each
+  base, precision and rounding from the rest are tried at every precision, on a display of 3 digits.
 - Drawn devices take at most 22.5 questions on average, and none waits over two seconds for one.
   That's checked by slow/question_count.py, which has to be run by hand.
 - A limit that no question reaches leaves a session's questions as they were.

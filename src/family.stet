@@ -125,6 +125,27 @@ fn add_displays(edit groups: List<Group>, width: Width, arithmetic: Arithmetic) 
   }
 }
 
+// A machine for each adder that has another base, precision or rounding than the device's, but can
+// hold the same numbers. Each comes with every display, since that could make up for its rounding.
+pub fn other_adders(device: Machine) -> List<Group> {
+  own = Arithmetic { ..device.arithmetic, min_exponent: lowest_min_exponent, overflow: none }
+  var groups = List<Group>()
+  for base in Base.all.filter(other => other.is_decimal() == own.base.is_decimal()) {
+    for digits in 1..=60 {
+      if not is_precision(base, digits) { continue }
+      for rounding in Rounding.all {
+        if (base, digits, rounding) == (own.base, own.digits, own.rounding) { continue }
+        for guard in Guard.all {
+          adder = Arithmetic { ..own, base, digits, guard, rounding }
+          add_displays(edit groups, device.display.width, adder)
+        }
+      }
+    }
+  }
+
+  groups
+}
+
 // Some neighboring candidates, which all show the same reading.
 pub data Part { group: Group, reading: Reading }
 

@@ -15,7 +15,8 @@ pub fn next_question(evidence: Evidence, skipped: [Text], volunteered: [Text]) -
     return Question { calculation, purpose: :divide }
   }
 
-  Question { calculation: try best_check(evidence, skipped, volunteered), purpose: :check }
+  check = best_check(evidence, skipped, volunteered) else best_check_of_adder(evidence, skipped)
+  Question { calculation: try check, purpose: :check }
 }
 
 // The calculations that haven't been skipped, shortest first.
@@ -69,6 +70,23 @@ fn best_check(evidence: Evidence, skipped: [Text], volunteered: [Text]) -> Calcu
 
   keyed = pool(questions.for_keyed_numbers(evidence.survivors), skipped)
   best_against(rivals, survivor, keyed.sorted_by(check => asked.has(check.text)))
+}
+
+// Among the candidates, a product or a quotient can settle how sums are done. But a device may mix
+// its roundings in any way, so these checks go on until sums alone have ruled out the other adders.
+fn best_check_of_adder(evidence: Evidence, skipped: [Text]) -> Calculation? {
+  survivor = (try evidence.survivors.first()).top
+  sums = questions.for_sums(evidence.survivors)
+  counted = sums + questions.early_sums(survivor.arithmetic)
+  var rivals = family.other_adders(survivor)
+  for entry in evidence.entries {
+    if counted.has(entry.answer.calculation.text) {
+      rivals = family.sift(rivals, entry.answer).agreeing
+    }
+  }
+
+  choices = pool(sums, skipped).filter(check => family.tally(evidence.survivors, check).size == 1)
+  best_against(rivals, survivor, choices)
 }
 
 // Returns the choice on which the fewest rivals agree with the survivor, unless they all always do.

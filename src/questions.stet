@@ -84,6 +84,18 @@ pub fn build(groups: [Group]) -> List<Text> {
     + for_divider
 }
 
+// The questions in which nothing but a sum is rounded.
+pub fn for_sums(groups: [Group]) -> List<Text> {
+  keypad = shared_keypad(groups) else return []
+  digits = groups[0].top.arithmetic.digits
+  for_adder(keypad, digits) + [longest_sum(keypad, digits)]
+}
+
+// Such questions, as they're asked before anything is known of the range.
+pub fn early_sums(unit: Arithmetic) -> List<Text> {
+  for_adder(Keypad { base: unit.base, safe_place: 1 - unit.digits }, unit.digits)
+}
+
 // At any precision, these lose 1/5, 2/5, 3/5 and 4/5 of the last digit, in some order.
 pub fn for_keyed_numbers(groups: [Group]) -> List<Text> {
   if groups.any(group => group.top.arithmetic.base.is_decimal()) { return [] }
@@ -149,8 +161,7 @@ fn fifths_past_half(bits: Int) -> Int { [3, 4, 2, 1][bits % 4] }
 fn for_edges(keypad: Keypad, unit: Arithmetic) -> List<Text> {
   var questions = List<Text>()
   if not is_precision(unit.base, unit.digits - 1) {
-    largest_digit = unit.base.radix - 1
-    questions.push("{largest_digit} + {keypad.number(1, 1 - unit.digits)} - {largest_digit}")
+    questions.push(longest_sum(keypad, unit.digits))
   }
 
   if unit.min_exponent == highest_min_exponent(unit.digits, unit.underflow) {
@@ -165,6 +176,13 @@ fn for_edges(keypad: Keypad, unit: Arithmetic) -> List<Text> {
   if unit.guard is :three { questions.push(deep_sum(keypad, unit, last - guard_depth)) }
   if unit.guard is :exact { questions.push(deep_sum(keypad, unit, keypad.safe_place)) }
   questions
+}
+
+// This sum only just fits. A device with fewer digits has to round it, and so does one that has the
+// same step above 1 in a smaller base.
+fn longest_sum(keypad: Keypad, digits: Int) -> Text {
+  largest_digit = keypad.base.radix - 1
+  "{largest_digit} + {keypad.number(1, 1 - digits)} - {largest_digit}"
 }
 
 // A sum that shows whether the adder looks down to this place, or as near to it as can matter.

@@ -102,6 +102,37 @@ test "the questions tell every two mixtures apart, at every precision and with a
   }
 }
 
+// The base, the precision, and what can be seen of the rounding for sums.
+fn visible_adder(device: Machine) -> (Base, Int, Text) {
+  unit = device.arithmetic
+  (unit.base, unit.digits, visible_roundings(unit)[0])
+}
+
+test "sums alone tell each base, precision and rounding from the rest" (base: Base) {
+  set_time_limit(120s)
+  adders = family.whole(3).map(group => group.member(group.lowest)).filter(device => {
+    device == with_rounding(device, device.arithmetic.rounding)
+      and device.arithmetic.underflow is :flush
+      and device.arithmetic.base.is_decimal() == base.is_decimal()
+  })
+
+  own = adders.filter(device => device.arithmetic.base == base)
+  for digits, peers in own.group_by(device => device.arithmetic.digits) {
+    var alike: List<List<Machine>> = [adders]
+    for text in for_sums([alone(peers[0])]) {
+      question = parsed(text)
+      alike = alike
+        .flat_map(class => class.group_by(other => other.answer(question)).values())
+        .filter(class => {
+          kinds = Set.of(class.map(visible_adder))
+          kinds.size > 1 and kinds.any(kind => kind.0 == base and kind.1 == digits)
+        })
+    }
+
+    expect alike == []
+  }
+}
+
 // The same device, with this rounding wherever it has its sums'.
 fn Machine.with_sums(self, rounding: Rounding) -> Machine {
   var unit = @arithmetic

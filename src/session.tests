@@ -224,7 +224,17 @@ test "sums aren't given the rule of the other operations" {
   hexadecimal = "--base 16 --digits 4 --guard 0 --product-rounding no-guard"
     + " --quotient-rounding ceiling --key-rounding chop"
     + " --underflow gradual --min-exponent -1100 --display 28"
-  (others, sums) = each((binary, "half-even"), (binary, "half-down"), (hexadecimal, "half-ceiling"))
+
+  // Its step above 1 is that of 39 bits, and it's much like those with `chop`.
+  quaternary = "--base 4 --digits 20 --guard 0 --product-rounding ceiling"
+    + " --quotient-rounding floor --key-rounding ceiling"
+    + " --underflow flush --min-exponent -19 --display 3 --display-rounding chop"
+  (others, sums) = each(
+    (binary, "half-even"),
+    (binary, "half-down"),
+    (hexadecimal, "half-ceiling"),
+    (quaternary, "half-down"),
+  )
   device = described("{others} --rounding {sums}")
   var session = Session.new(family.whole(device.display.width), device.display.width)
   _ = session.answer_all(device)
@@ -576,10 +586,10 @@ test "when a calculation is asked again, only the answer by itself is a check" {
   _ = session.reply("2/3 = 0.6666666667")
   while session.calculation().text != "2/3" { _ = session.reply("skip") }
   expect session.reply("2/3 = 0.6666666667") == "That's answer 1 already.\n"
-  expect session.farewell().contains("Nothing has checked")
+  expect session.unchecked_numbers() == [1]
 
-  expect not session.reply("0.6666666667").contains("Nothing has checked")
-  expect session.ending() == :identified and session.evidence.entries.size == 2
+  _ = session.reply("0.6666666667")
+  expect session.unchecked_numbers() == [] and session.evidence.entries.size == 2
   expect session.reply("2. 2/3 = 0.6666666667") == "That's answer 1 already.\n"
 }
 
