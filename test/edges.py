@@ -49,6 +49,8 @@ OPTIONS = "base digits guard rounding underflow min-exponent display display-rou
 devices = [dict(zip(OPTIONS, values)) for values in [
     (2, 19, "exact", "ceiling", "gradual", -1101, 26, "half-up"),  # Rounding up hides its range.
     (4, 5, 4, "to-odd", "flush", -4, 22, "chop"),  # A question for the display rules out `exact`.
+    (16, 5, "exact", "chop", "flush", -1101, 10, "half-up"),  # These end where a gradual range does.
+    (10, 3, "exact", "chop", "flush", -1102, 10, "half-up"),
 ]]
 
 # Each edge is tried with each base, and with each rounding.
