@@ -23,6 +23,10 @@
 9. An `imitate` command that once worked always gives the same digits.
 10. With a limit for overflow, a calculation is an error if any of its numbers or steps reaches it.
     Otherwise it gives the same digits as with no limit.
+11. If I answer truly and skip nothing, a device whose range is past the family's ends in a
+    contradiction.
+12. Pasting a report's answers with their numbers, or more than once, leaves the same candidates and
+    the same unchecked answers as pasting them plainly, once.
 
 ## Other rules
 - An answer is the number on the display, in scientific notation. I say how many significant digits

@@ -160,7 +160,9 @@ Only tested:
 - Whole calculations agree with a model in exact fractions, and single operations with IEEE and
   Python's decimal floats. A result with any exponent is shown, and can be typed back as an answer.
 - The family has each machine in the table above, once. A device that's just past its digits, its
-  range or its guard digits ends in a contradiction.
+  range or its guard digits ends in a contradiction. So do longer ranges, drawn as far as -5000.
+- Each list of a report's answers pastes back as those answers. Labels and repeats change neither the
+  candidates that are left, nor which answers are unchecked.
 - If nothing is skipped, sums that round to nearest are left with just their own rule for ties, or
   end in a contradiction if that rule is outside the family. A candidate is left with just its own
   choices for products, quotients and keyed numbers. Both have the exception in base 2 that's given
@@ -174,7 +176,7 @@ Only tested:
 - A limit that no question reaches leaves a session's questions as they were.
 - On a full disk, every command says so and exits with 2.
 - A report's table, count and command read back as just the candidates that are left, and its
-  description has the right words for each option.
+  description has the right words for each option. A rounding is called assumed just if it had no rival.
 - A session with true answers ends with the device among the candidates. If any one answer is
   mistyped, even so that it leads to another base, that's noticed and the answer is among those
   pointed out. After a skip or a drop, the report may only name it as unchecked. A few dozen of these

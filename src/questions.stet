@@ -172,6 +172,11 @@ fn for_edges(keypad: Keypad, unit: Arithmetic) -> List<Text> {
     questions.push(keypad.number(1, keypad.safe_place - 1))
   }
 
+  // No candidate keeps all its digits this far down, so this shows that the device does lose them.
+  if unit.smallest_place() < lowest_min_exponent {
+    questions.push("{keypad.number(1, keypad.safe_place)}*5/3")
+  }
+
   last = keypad.lift(unit.digits) + 1 - unit.digits
   if unit.guard is :three { questions.push(deep_sum(keypad, unit, last - guard_depth)) }
   if unit.guard is :exact { questions.push(deep_sum(keypad, unit, keypad.safe_place)) }
