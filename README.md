@@ -37,9 +37,10 @@ A `CALCULATION = ANSWER` line may start with one label of digits, a full stop an
 `2.-1 = 1` has no label, and neither has a line without `=`, or anything given to `imitate`. A line
 that ends ", where the other answers allow …" is refused.
 
-If such a line repeats an answer that hasn't been dropped, the reply is "That's answer N already.", and
-nothing changes. A repeat has the same calculation, apart from spaces, and an equal answer. N is the
-first such answer. So when a calculation is asked again, only the answer by itself counts as the check.
+If a `CALCULATION = ANSWER` line repeats an answer that hasn't been dropped, the reply is "That's
+answer N already.", and nothing changes. A repeat has the same calculation, apart from spaces, and an
+equal answer. N is the first such answer. So when a calculation is asked again, only the answer by
+itself counts as the check.
 
 The report describes the device, and gives the command that imitates it. You can also try
 calculations on the imitation at the prompt. If several candidates are left, all are listed. If no
