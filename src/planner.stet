@@ -4,27 +4,53 @@ import ./calculation { Calculation }
 import ./evidence { Evidence }
 import ./family { Group }
 import ./machine { Machine }
-import ./questions
+import ./questions { Draft, Topic }
 
-pub type Purpose = divide | check
-pub data Question { calculation: Calculation, purpose: Purpose }
+// Why a question is asked. Each kind comes only once none of an earlier kind is left.
+pub type Purpose =
+  | divide          // The candidates that are left would give different answers.
+  | catch_outsider  // They all agree, but a device that's outside the family may not.
+  | check_answers   // It rules out candidates that only one answer has ruled out so far.
+  | check_adder     // It rules out adders that no sum has ruled out so far.
+
+pub data Question { calculation: Calculation, purpose: Purpose, topic: Topic }
+
+fn Question.new(draft: Draft, purpose: Purpose) -> Question {
+  Question { calculation: draft.calculation(), purpose, topic: draft.topic }
+}
 
 // Returns none if there's nothing more to ask.
 pub fn next_question(evidence: Evidence, skipped: [Text], volunteered: [Text]) -> Question? {
-  if best_division(evidence.survivors, skipped) is some(calculation) {
-    return Question { calculation, purpose: :divide }
-  }
+  if evidence.survivors.is_empty() { return none }
 
-  check = best_check(evidence, skipped, volunteered) else best_check_of_adder(evidence, skipped)
-  Question { calculation: try check, purpose: :check }
+  best_division(evidence.survivors, skipped)
+    else next_outsider_check(evidence, skipped)
+    else best_check_of_answers(evidence, skipped, volunteered)
+    else best_check_of_adder(evidence, skipped)
 }
 
-// The calculations that haven't been skipped, shortest first.
-fn pool(texts: [Text], skipped: [Text]) -> List<Calculation> {
-  wanted = Set.of(texts).keys().filter(text => not skipped.has(text))
-  wanted.sorted_by(text => text.size).map(text => {
-    calculation.parse(text) catch _ { panic("a question is a calculation") }
-  })
+// The drafts that aren't excluded, each once, and shortest first.
+fn pool(drafts: [Draft], excluded: [Text]) -> List<Draft> {
+  wanted = Set.of(drafts).keys().filter(draft => not excluded.has(draft.text))
+  wanted.sorted_by(draft => draft.text.size)
+}
+
+fn answered(evidence: Evidence) -> List<Text> {
+  evidence.entries.map(entry => entry.answer.calculation.text)
+}
+
+// Returns the question that leaves the fewest candidates on average, or none if none divides them.
+// Keyed numbers come last, so that a device that converts them strangely misleads nothing else.
+fn best_division(groups: [Group], skipped: [Text]) -> Question? {
+  best = best_divider(groups, pool(questions.on_operations(groups), skipped))
+    else best_divider(groups, pool(questions.on_keyed_numbers(groups), skipped))
+  Question.new(try best, :divide)
+}
+
+fn best_divider(groups: [Group], choices: [Draft]) -> Draft? {
+  scores = parallel.map(choices, draft => pairs_left(groups, draft.calculation()))
+  undivided = family.count(groups).pow(2)
+  choices[try first_lowest(scores, undivided)]
 }
 
 // The ordered pairs of candidates that answer alike. Divided by the number of candidates, it's how
@@ -33,66 +59,62 @@ fn pairs_left(groups: [Group], question: Calculation) -> Int {
   family.tally(groups, question).values().sum(count => count * count)
 }
 
-// Returns the question that leaves the fewest candidates on average, or none if none divides them.
-fn best_division(groups: [Group], skipped: [Text]) -> Calculation? {
-  if best_divider(groups, pool(questions.build(groups), skipped)) is some(best) { return best }
-
-  // Keyed numbers come last, so that a device that converts them strangely misleads nothing else.
-  best_divider(groups, pool(questions.for_keyed_numbers(groups), skipped))
-}
-
-fn best_divider(groups: [Group], choices: [Calculation]) -> Calculation? {
-  scores = parallel.map(choices, question => pairs_left(groups, question))
-  undivided = family.count(groups).pow(2)
-  choices[try first_lowest(scores, undivided)]
+// No candidate is a rival here, so there's nothing to score, and every one of these is asked.
+fn next_outsider_check(evidence: Evidence, skipped: [Text]) -> Question? {
+  unasked = pool(questions.outsider_checks(evidence.survivors), skipped + answered(evidence))
+  Question.new(try unasked.first(), :catch_outsider)
 }
 
 // Good divisions leave no redundancy, so a mistyped answer would lead quietly to the wrong machine.
 // Checks go on until a second answer has ruled out each candidate that only one had. The survivors
 // all agree on them, so an answer to one either confirms them or is a contradiction.
-fn best_check(evidence: Evidence, skipped: [Text], volunteered: [Text]) -> Calculation? {
-  survivor = (try evidence.survivors.first()).top
-  asked = evidence.entries.map(entry => entry.answer.calculation.text)
-  if pool(questions.final_checks(evidence.survivors), skipped + asked).first() is some(unasked) {
-    return unasked
-  }
+fn best_check_of_answers(evidence: Evidence, skipped: [Text], volunteered: [Text]) -> Question? {
+  survivors = evidence.survivors
+  asked = answered(evidence)
+  unasked = pool(questions.on_operations(survivors), skipped + asked)
+  keyed = pool(questions.on_keyed_numbers(survivors), skipped)
 
   // A question was built for the candidates of its time. If an earlier answer has been dropped
   // since, those that are left now may not hold its numbers.
-  repeats = pool(asked, skipped).filter(repeat => {
-    volunteered.has(repeat.text) or evidence.survivors.all(group => group.top.holds_numbers(repeat))
+  repeats = pool(questions.repeats(survivors, asked), skipped).filter(repeat => {
+    volunteered.has(repeat.text) or all_hold_numbers(survivors, repeat.calculation())
   })
 
   // A repeat always rules out its own rivals, but a new question is preferred if it does as well.
-  choices = pool(questions.build(evidence.survivors), skipped + asked) + repeats
   rivals = evidence.entries.flat_map(entry => entry.rivals)
-  if best_against(rivals, survivor, choices) is some(check) { return check }
+  best = best_against(rivals, survivors[0].top, unasked + repeats)
+    else best_against(rivals, survivors[0].top, keyed.sorted_by(draft => asked.has(draft.text)))
+  Question.new(try best, :check_answers)
+}
 
-  keyed = pool(questions.for_keyed_numbers(evidence.survivors), skipped)
-  best_against(rivals, survivor, keyed.sorted_by(check => asked.has(check.text)))
+fn all_hold_numbers(groups: [Group], question: Calculation) -> Bool {
+  groups.all(group => group.top.holds_numbers(question))
 }
 
 // Among the candidates, a product or a quotient can settle how sums are done. But a device may mix
 // its roundings in any way, so these checks go on until sums alone have ruled out the other adders.
-fn best_check_of_adder(evidence: Evidence, skipped: [Text]) -> Calculation? {
-  survivor = (try evidence.survivors.first()).top
-  sums = questions.for_sums(evidence.survivors)
-  counted = sums + questions.early_sums(survivor.arithmetic)
-  var rivals = family.other_adders(survivor)
+fn best_check_of_adder(evidence: Evidence, skipped: [Text]) -> Question? {
+  survivors = evidence.survivors
+  sums = questions.known_sums(survivors)
+  var rivals = family.other_adders(survivors[0].top)
   for entry in evidence.entries {
-    if counted.has(entry.answer.calculation.text) {
+    if sums.has(entry.answer.calculation.text) {
       rivals = family.sift(rivals, entry.answer).agreeing
     }
   }
 
-  choices = pool(sums, skipped).filter(check => family.tally(evidence.survivors, check).size == 1)
-  best_against(rivals, survivor, choices)
+  choices = pool(questions.adder_checks(survivors), skipped)
+    .filter(check => family.tally(survivors, check.calculation()).size == 1)
+  Question.new(try best_against(rivals, survivors[0].top, choices), :check_adder)
 }
 
 // Returns the choice on which the fewest rivals agree with the survivor, unless they all always do.
-fn best_against(rivals: [Group], survivor: Machine, choices: [Calculation]) -> Calculation? {
-  scores =
-    parallel.map(choices, check => family.tally(rivals, check).get(survivor.answer(check)) else 0)
+fn best_against(rivals: [Group], survivor: Machine, choices: [Draft]) -> Draft? {
+  scores = parallel.map(choices, draft => {
+    check = draft.calculation()
+    family.tally(rivals, check).get(survivor.answer(check)) else 0
+  })
+
   choices[try first_lowest(scores, family.count(rivals))]
 }
 

@@ -5,19 +5,19 @@ import ./family { Answer }
 import ./machine { Machine }
 import ./samples {
   double, draw_machine, has_machine, holds_every_number, hp, near, parsed, pocket, system_360,
-  with_rounding,
+  texts, with_rounding,
 }
 
 // Asks until nothing divides the candidates, and returns those that are left.
 fn interrogate(device: Machine, take candidates: List<Group>) -> List<Group> {
   var groups = candidates, asked = 0
   while best_division(groups, []) is some(question) {
-    expect groups.all(group => holds_every_number(group, question))
-      or questions.for_keyed_numbers(groups).has(question.text)
+    expect groups.all(group => holds_every_number(group, question.calculation))
+      or texts(questions.on_keyed_numbers(groups)).has(question.calculation.text)
     before = family.count(groups)
     groups = family.sift(groups, Answer {
-      calculation: question,
-      reading: device.answer(question),
+      calculation: question.calculation,
+      reading: device.answer(question.calculation),
     }).agreeing
 
     asked += 1
@@ -42,20 +42,20 @@ test "the device is never eliminated" (seed: Int) {
 
 test "a skipped question gives way to the next best" {
   groups = near(hp)
-  first = best_division(groups, []) else panic("these can be divided")
-  second = best_division(groups, [first.text]) else panic("in more than one way")
+  first = best_division(groups, [])?.calculation else panic("these can be divided")
+  second = best_division(groups, [first.text])?.calculation else panic("in more than one way")
   expect second.text != first.text and pairs_left(groups, first) <= pairs_left(groups, second)
 }
 
 test "of the questions that divide equally well, the shortest is asked first" {
   floor = with_rounding(hp, :floor)
   groups = [hp, floor].map(top => Group { top, lowest: -99 })
-  separating =
-    questions.build(groups).filter(text => hp.answer(parsed(text)) != floor.answer(parsed(text)))
+  separating = texts(questions.on_operations(groups))
+    .filter(text => hp.answer(parsed(text)) != floor.answer(parsed(text)))
   expect not separating.map(text => text.size).is_sorted()
 
   var asked = List<Text>()
-  while best_division(groups, asked) is some(question) { asked.push(question.text) }
+  while best_division(groups, asked) is some(question) { asked.push(question.calculation.text) }
   expect Set.of(asked) == Set.of(separating) and asked.map(text => text.size).is_sorted()
 }
 

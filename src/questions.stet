@@ -1,13 +1,26 @@
 // Builds the calculations that are worth asking. Apart from those for keyed numbers, every number
 // in one is held exactly by every remaining candidate, so it doesn't matter how the device converts
 // what's keyed in. Most end by subtracting what the result would be without rounding, which brings
-// hidden digits into view.
+// hidden digits into view. planner.stet chooses among them, and its `Purpose` gives their order.
 import ./arithmetic { Arithmetic, is_precision, lowest_min_exponent, max_small_integer }
+import ./calculation { Calculation }
 import ./convert { convert }
 import ./digits { Base }
 import ./display { format_decimal }
 import ./family { Group, highest_min_exponent }
 import ./machine { Machine }
+
+// What a question tests: how the device calculates, or how it converts a number that it can't hold.
+pub type Topic = operations | keyed_numbers
+
+// A question that could be asked.
+pub data Draft { text: Text, topic: Topic }
+
+pub fn Draft.calculation(self) -> Calculation {
+  calculation.parse(@text) catch _ { panic("a question is a calculation") }
+}
+
+fn drafts(topic: Topic, texts: [Text]) -> List<Draft> { texts.map(text => Draft { text, topic }) }
 
 // Each leaves the rounding error of one division, which is a few units in the last place. The
 // quotients lie between different powers of 2 and of 10, since that's what tells the bases apart.
@@ -29,6 +42,9 @@ const for_divider: List<Text> = [
   "(-13/3 + 4)*3 + 1",
   "(-14/3 + 4)*3 + 2",
 ]
+
+// At any precision, these lose 1/5, 2/5, 3/5 and 4/5 of the last digit, in some order.
+pub const for_keyed_numbers: List<Text> = [1, 2, 3, 4].map(keyed_fifths)
 
 // The most factors that a person should have to multiply, to reach a small number.
 const max_factors = 4
@@ -71,45 +87,69 @@ fn Keypad.number(self, multiple: Int, place: Int) -> Text {
 // Where small numbers might underflow, a whole sum is moved up by this many places.
 fn Keypad.lift(self, digits: Int) -> Int { max(@safe_place + digits + guard_depth, 0) }
 
-// Every question but those for keyed numbers.
-pub fn build(groups: [Group]) -> List<Text> {
-  keypad = shared_keypad(groups) else return for_any_base
-  keyed = for_keyed_numbers(groups)
-  for_any_base
-    + final_checks(groups).filter(check => not keyed.has(check))
+// Every question but those on keyed numbers.
+pub fn on_operations(groups: [Group]) -> List<Draft> {
+  keypad = shared_keypad(groups) else return drafts(:operations, for_any_base)
+  device = groups[0].top
+  texts = for_any_base
+    + for_outsiders(keypad, device.arithmetic)
     + for_underflow(keypad, groups)
-    + for_display(keypad, groups[0].top)
-    + for_adder(keypad, groups[0].top.arithmetic.digits)
-    + for_multiplier(keypad, groups[0].top.arithmetic.digits)
+    + for_display(keypad, device)
+    + for_adder(keypad, device.arithmetic.digits)
+    + for_multiplier(keypad, device.arithmetic.digits)
     + for_divider
+  drafts(:operations, texts)
+}
+
+// There are none while a decimal candidate is left.
+pub fn on_keyed_numbers(groups: [Group]) -> List<Draft> {
+  if groups.any(group => group.top.arithmetic.base.is_decimal()) { return [] }
+  drafts(:keyed_numbers, for_keyed_numbers)
+}
+
+// The questions that catch a device that's outside the family. They have either topic.
+pub fn outsider_checks(groups: [Group]) -> List<Draft> {
+  keypad = shared_keypad(groups) else return []
+  unit = groups[0].top.arithmetic
+  drafts(:operations, for_outsiders(keypad, unit))
+    + drafts(:keyed_numbers, keyed_for_outside_ties(unit))
 }
 
 // The questions in which nothing but a sum is rounded.
-pub fn for_sums(groups: [Group]) -> List<Text> {
+pub fn adder_checks(groups: [Group]) -> List<Draft> {
   keypad = shared_keypad(groups) else return []
   digits = groups[0].top.arithmetic.digits
-  for_adder(keypad, digits) + [longest_sum(keypad, digits)]
+  drafts(:operations, for_adder(keypad, digits) + [longest_sum(keypad, digits)])
 }
 
-// Such questions, as they're asked before anything is known of the range.
-pub fn early_sums(unit: Arithmetic) -> List<Text> {
-  for_adder(Keypad { base: unit.base, safe_place: 1 - unit.digits }, unit.digits)
+// The calculations whose answers are known to depend on the adder alone. They go by their text,
+// since that's all that a pasted answer has, and it has to count as it did when it was asked.
+//
+// A sum is written for the range that's known at the time, so two spellings matter. The checks are
+// written for the range that's left now. The sums that divided the candidates mostly came before
+// any question on underflow, when the range could still be the shortest. A sum that was written any
+// other way isn't recognized, which can only add checks.
+pub fn known_sums(groups: [Group]) -> List<Text> {
+  unit = groups[0].top.arithmetic
+  shortest_range = Keypad { base: unit.base, safe_place: 1 - unit.digits }
+  adder_checks(groups).map(check => check.text) + for_adder(shortest_range, unit.digits)
 }
 
-// At any precision, these lose 1/5, 2/5, 3/5 and 4/5 of the last digit, in some order.
-pub fn for_keyed_numbers(groups: [Group]) -> List<Text> {
-  if groups.any(group => group.top.arithmetic.base.is_decimal()) { return [] }
-  [1, 2, 3, 4].map(keyed_fifths)
+// Earlier calculations, to be asked again. One may have been pasted, so it has only its text, and
+// gets the topic that it would have if it were built now.
+pub fn repeats(groups: [Group], texts: [Text]) -> List<Draft> {
+  keyed = on_keyed_numbers(groups)
+  texts.map(text => {
+    keyed.first_where(draft => draft.text == text) else Draft { text, topic: :operations }
+  })
 }
 
 // Shows the error in keying 8 and so many fifths. Enough digits cancel that every step is exact.
 fn keyed_fifths(fifths: Int) -> Text { "(8.{2 * fifths} - 8)*5 - {fifths}" }
 
-// These are asked even if all candidates agree on them, to catch a device that's outside the
-// family. The first mixes operations on long numbers, and the second is just below the range.
-pub fn final_checks(groups: [Group]) -> List<Text> {
-  keypad = shared_keypad(groups) else return []
-  unit = groups[0].top.arithmetic
+// A device may differ from every candidate in a long calculation, just below its range, in its rule
+// for ties, or by being just past an edge of the family.
+fn for_outsiders(keypad: Keypad, unit: Arithmetic) -> List<Text> {
   ["(10/7*(11/13) - 2/9)*819 - 808", "{keypad.number(1, keypad.safe_place)}*5/7"]
     + for_outside_ties(keypad, unit)
     + for_edges(keypad, unit)
@@ -137,8 +177,8 @@ fn is_like_outside_adder(unit: Arithmetic) -> Bool {
   unit.base is :binary and unit.guard is :no_digits and unit.rounding is :floor | :to_odd
 }
 
-// Two sums rule out a guard digit and the other rule for ties. Then a product, a quotient and a
-// keyed number show whether anything else goes to nearest.
+// Two sums rule out a guard digit and the other rule for ties. Then a product and a quotient show
+// whether anything else goes to nearest.
 fn for_outside_twins(keypad: Keypad, bits: Int) -> List<Text> {
   lift = keypad.lift(bits)
   one = keypad.number(1, lift)
@@ -148,8 +188,12 @@ fn for_outside_twins(keypad: Keypad, bits: Int) -> List<Text> {
     carrying_sum(keypad, bits, 1, 2),
     long_product(keypad, bits, 1),
     "({40 + fifths}/5 - 8)*5 - {fifths}",
-    keyed_fifths(fifths),
   ]
+}
+
+// With such an adder, a keyed number may be all that goes to nearest.
+fn keyed_for_outside_ties(unit: Arithmetic) -> List<Text> {
+  if is_like_outside_adder(unit) { [keyed_fifths(fifths_past_half(unit.digits))] } else { [] }
 }
 
 // With this many bits, 8 and so many fifths is 3/5 of the way from an odd last bit to the next. So

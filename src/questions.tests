@@ -48,8 +48,8 @@ test "the questions tell every two roundings apart, at every precision and with 
   set_time_limit(120s)
   for device in shortest_ranges(each(Base.all), :chop) {
     var alike: List<List<Machine>> = [Rounding.all.map(rounding => with_rounding(device, rounding))]
-    for text in build(alike[0].map(alone)) {
-      question = parsed(text)
+    for draft in on_operations(alike[0].map(alone)) {
+      question = draft.calculation()
       alike = alike
         .flat_map(class => class.group_by(other => other.answer(question)).values())
         .filter(class => class.size > 1)
@@ -91,8 +91,8 @@ test "the questions tell every two mixtures apart, at every precision and with a
   set_time_limit(120s)
   for peers in shortest_by_precision(base, underflow) {
     var alike: List<List<Machine>> = [copy peers]
-    for text in build(peers.map(alone)) + for_keyed_numbers(peers.map(alone)) {
-      question = parsed(text)
+    for draft in on_operations(peers.map(alone)) + on_keyed_numbers(peers.map(alone)) {
+      question = draft.calculation()
       alike = alike
         .flat_map(class => class.group_by(other => other.answer(question)).values())
         .filter(class => are_mixed(class))
@@ -119,8 +119,8 @@ test "sums alone tell each base, precision and rounding from the rest" (base: Ba
   own = adders.filter(device => device.arithmetic.base == base)
   for digits, peers in own.group_by(device => device.arithmetic.digits) {
     var alike: List<List<Machine>> = [adders]
-    for text in for_sums([alone(peers[0])]) {
-      question = parsed(text)
+    for draft in adder_checks([alone(peers[0])]) {
+      question = draft.calculation()
       alike = alike
         .flat_map(class => class.group_by(other => other.answer(question)).values())
         .filter(class => {
@@ -171,18 +171,23 @@ test "every candidate has a check that the two rules for ties outside the family
       device => device.arithmetic.rounding is :half_up and shows_nearest(device.arithmetic)
     )
     keypad = shared_keypad([alone(peers[0])]) else panic("there's one base")
-    keyed = for_keyed_numbers([alone(peers[0])])
-    for texts, devices in peers.group_by(device => for_outside_ties(keypad, device.arithmetic)) {
-      checks = texts.map(text => parsed(text))
-      expect checks.all(
-        check => holds_every_number(alone(peers[0]), check) or keyed.has(check.text)
+    keyed = on_keyed_numbers([alone(peers[0])])
+    by_checks = peers.group_by(device => {
+      drafts(:operations, for_outside_ties(keypad, device.arithmetic))
+        + drafts(:keyed_numbers, keyed_for_outside_ties(device.arithmetic))
+    })
+
+    for wanted, devices in by_checks {
+      expect wanted.all(
+        draft => holds_every_number(alone(peers[0]), draft.calculation()) or keyed.has(draft)
       )
+      checks = wanted.map(draft => draft.calculation())
       failing = Set.of([Rounding.floor, Rounding.to_odd].flat_map(ties => {
         outside.map(device => checks.map(check => outside_answer(device, ties, check)))
       }))
 
       for device in devices {
-        expect Set.of(final_checks([alone(device)])).has_all(Set.of(texts))
+        expect Set.of(outsider_checks([alone(device)])).has_all(Set.of(wanted))
         expect not failing.has(checks.map(check => device.answer(check)))
       }
     }
@@ -200,8 +205,8 @@ test "only a question on the widest displays gets as far as 1e18" {
 
     device = Machine { ..shortest, display: Display { ..shortest.display, width } }
     limited = described("{options.format(device)} --overflow {limit}")
-    for text in build([alone(device)]) + for_keyed_numbers([alone(device)]) {
-      expect limited.answer(parsed(text)) is not :error
+    for draft in on_operations([alone(device)]) + on_keyed_numbers([alone(device)]) {
+      expect limited.answer(draft.calculation()) is not :error
     }
   }
 }

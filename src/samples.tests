@@ -10,10 +10,13 @@ import ./family { Group, Part }
 import ./machine { Machine }
 import ./memo { Memo }
 import ./options { MachineOptions }
+import ./questions { Draft }
 
 pub fn parsed(text: Str) -> Calculation {
   calculation.parse(text) catch _ { panic("a bad sample") }
 }
+
+pub fn texts(drafts: [Draft]) -> List<Text> { drafts.map(draft => draft.text) }
 
 pub const hp = Machine {
   arithmetic: Arithmetic {

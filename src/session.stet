@@ -47,10 +47,6 @@ fn Session.plan(edit self) {
   @question = planner.next_question(@evidence, @skipped, @volunteered)
 }
 
-fn Session.is_on_keyed_numbers(self, question: Question) -> Bool {
-  questions.for_keyed_numbers(@evidence.survivors).has(question.calculation.text)
-}
-
 pub fn Session.prompt(self) -> Text {
   if @ending() is :contradicted {
     return "\nTake back a wrong answer with `drop N`, or type `done`: "
@@ -59,10 +55,10 @@ pub fn Session.prompt(self) -> Text {
   question = @question else return "\nType a calculation for the imitation, or `done`: "
   purpose = match question.purpose {
     :divide => "to divide {family.count(@evidence.survivors).with_commas()} candidates"
-    :check => "to check the answers so far"
+    :catch_outsider | :check_answers | :check_adder => "to check the answers so far"
   }
 
-  topic = if @is_on_keyed_numbers(question) { ", with keyed numbers" } else { "" }
+  topic = if question.topic is :keyed_numbers { ", with keyed numbers" } else { "" }
   "\nQuestion {@evidence.next_number}, {purpose}{topic}:\n  {question.calculation.text} = "
 }
 
@@ -96,10 +92,9 @@ fn Session.obey(edit self, line: Str) -> Text {
 
   question = @question else return @calculate(line)
   if line == "skip" {
-    if @is_on_keyed_numbers(question) {
-      @skipped.extend(questions.for_keyed_numbers(@evidence.survivors))
-    } else {
-      @skipped.push(question.calculation.text)
+    match question.topic {
+      :operations => @skipped.push(question.calculation.text)
+      :keyed_numbers => @skipped.extend(questions.for_keyed_numbers)
     }
 
     return @move_on()
@@ -165,5 +160,5 @@ pub fn Session.ending(self) -> Ending {
 // What's left to say if the user stops now.
 pub fn Session.farewell(self) -> Text {
   question = @question else return ""
-  "\n{report.conclusion(@evidence, question.purpose is :check, @limit)}\n"
+  "\n{report.conclusion(@evidence, question.purpose is not :divide, @limit)}\n"
 }

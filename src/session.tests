@@ -7,7 +7,7 @@ import ./machine { Machine }
 import ./questions
 import ./samples {
   described, double, draw_in_base, draw_machine, has_machine, holds_every_number, hp, near, parsed,
-  split_all, with_rounding,
+  split_all, texts, with_rounding,
 }
 
 fn start(device: Machine) -> Session { Session.new(near(device), device.display.width) }
@@ -331,11 +331,11 @@ fn User.judge(self, session: Session) {
       or survivors.all(group => holds_every_number(group, question.calculation))
   }
 
-  var built = questions.build(survivors).filter(other => not @skipped.has(other))
+  var built = texts(questions.on_operations(survivors)).filter(other => not @skipped.has(other))
   var ranks = built.map(other => (total_left(survivors, other), other.size))
   undivided = family.count(survivors).pow(2)
   if ranks.all(rank => rank.0 == undivided) and not @has_skipped_keyed {
-    built = questions.for_keyed_numbers(survivors)
+    built = texts(questions.on_keyed_numbers(survivors))
     ranks = built.map(other => (total_left(survivors, other), other.size))
   }
 
@@ -344,7 +344,7 @@ fn User.judge(self, session: Session) {
       rank = (total_left(survivors, text), text.size)
       expect built.has(text) and rank.0 < undivided and rank == ranks.min()
     }
-    :check =>
+    :catch_outsider | :check_answers | :check_adder =>
       expect total_left(survivors, text) == undivided and ranks.all(rank => rank.0 == undivided)
   }
 }
