@@ -1,5 +1,6 @@
-// The candidates. There are tens of millions, so those that differ only in min_exponent are kept
-// together as a range, which is split when a calculation underflows for only a part of it.
+// The candidates. A ten-digit display has over 500 million, so those that differ only in
+// min_exponent are kept together as a range, which is split when a calculation underflows for only
+// a part of it.
 import parallel
 import ./arithmetic {
   Arithmetic, Guard, MinExponent, ProductRounding, Threshold, Underflow, is_precision,
@@ -46,11 +47,13 @@ pub fn whole(width: Width) -> List<Group> { Base.all.flat_map(base => in_base(ba
 
 pub fn in_base(base: Base, width: Width) -> List<Group> {
   var groups = List<Group>()
-  for digits in 1..=60 {
-    if is_precision(base, digits) { add_variants(edit groups, base, digits, width) }
-  }
-
+  for digits in precisions(base) { add_variants(edit groups, base, digits, width) }
   groups
+}
+
+// Each number of digits that a candidate in this base can have.
+pub fn precisions(base: Base) -> List<Int> {
+  List.filled_by(60, at => at + 1).filter(digits => is_precision(base, digits))
 }
 
 // The limit is known from the start, so it adds no candidates. They all just have it.
@@ -114,7 +117,8 @@ fn add_variants(edit groups: List<Group>, base: Base, digits: Int, width: Width)
   }
 }
 
-fn add_displays(edit groups: List<Group>, width: Width, arithmetic: Arithmetic) {
+// Adds a group for each display that the arithmetic could be seen through.
+pub fn add_displays(edit groups: List<Group>, width: Width, arithmetic: Arithmetic) {
   for shortening in Shortening.all {
     top = Machine { arithmetic, display: Display { width, shortening } }
 
@@ -123,27 +127,6 @@ fn add_displays(edit groups: List<Group>, width: Width, arithmetic: Arithmetic) 
       groups.push(Group { top, lowest: lowest_min_exponent })
     }
   }
-}
-
-// A machine for each adder that has another base, precision or rounding than the device's, but can
-// hold the same numbers. Each comes with every display, since that could make up for its rounding.
-pub fn other_adders(device: Machine) -> List<Group> {
-  own = Arithmetic { ..device.arithmetic, min_exponent: lowest_min_exponent, overflow: none }
-  var groups = List<Group>()
-  for base in Base.all.filter(other => other.is_decimal() == own.base.is_decimal()) {
-    for digits in 1..=60 {
-      if not is_precision(base, digits) { continue }
-      for rounding in Rounding.all {
-        if (base, digits, rounding) == (own.base, own.digits, own.rounding) { continue }
-        for guard in Guard.all {
-          adder = Arithmetic { ..own, base, digits, guard, rounding }
-          add_displays(edit groups, device.display.width, adder)
-        }
-      }
-    }
-  }
-
-  groups
 }
 
 // Some neighboring candidates, which all show the same reading.

@@ -1,5 +1,6 @@
 // Chooses what to ask next.
 import parallel
+import ./adders
 import ./calculation { Calculation }
 import ./evidence { Evidence }
 import ./family { Group }
@@ -95,14 +96,7 @@ fn all_hold_numbers(groups: [Group], question: Calculation) -> Bool {
 // its roundings in any way, so these checks go on until sums alone have ruled out the other adders.
 fn best_check_of_adder(evidence: Evidence, skipped: [Text]) -> Question? {
   survivors = evidence.survivors
-  sums = questions.known_sums(survivors)
-  var rivals = family.other_adders(survivors[0].top)
-  for entry in evidence.entries {
-    if sums.has(entry.answer.calculation.text) {
-      rivals = family.sift(rivals, entry.answer).agreeing
-    }
-  }
-
+  rivals = adders.rivals(evidence)
   choices = pool(questions.adder_checks(survivors), skipped)
     .filter(check => family.tally(survivors, check.calculation()).size == 1)
   Question.new(try best_against(rivals, survivors[0].top, choices), :check_adder)
