@@ -4,6 +4,7 @@ import ./arithmetic { Arithmetic }
 import ./digits { Float }
 import ./evidence { Entry, Evidence }
 import ./family
+import ./input
 import ./listing
 import ./machine { Machine }
 import ./options
@@ -89,12 +90,6 @@ fn contradiction(entries: [Entry]) -> Text {
 
 fn numbered(entry: Entry) -> Text { "{entry.number}. {entry.answer}" }
 
-// Takes off the label that `numbered` writes, if the line starts with one.
-pub fn without_label(line: Str) -> Str {
-  (label, some(rest)) = line.cut_text(". ") else return line
-  if not label.is_empty() and label.bytes.all(byte => byte.is_digit()) { rest } else { line }
-}
-
 // Names the likeliest few.
 fn allowed_readings(entry: Entry) -> Text {
   counts = family.tally(entry.rivals, entry.answer.calculation).entry_list()
@@ -113,7 +108,7 @@ fn format_entries(entries: [Entry]) -> Text {
 // An answer such as `2. - 1 = 1` keeps its number, or it would lose its start when it's pasted.
 fn plain(entry: Entry) -> Text {
   line = entry.answer.text()
-  if without_label(line) == line { line } else { numbered(entry) }
+  if input.has_label(line) { numbered(entry) } else { line }
 }
 
 fn describe(device: Machine, limit: Limit? = none) -> Text {

@@ -1,8 +1,9 @@
 // The conversation. It takes the user's lines and returns text, and does no input or output.
-import ./calculation { Calculation, Problem }
+import ./calculation { Problem }
 import ./display { Misread, Width, parse_reading }
 import ./evidence { Evidence }
 import ./family { Answer, Group }
+import ./input { Line }
 import ./overflow { Limit }
 import ./planner { Question }
 import ./questions
@@ -62,9 +63,15 @@ pub fn Session.prompt(self) -> Text {
   "\nQuestion {@evidence.next_number}, {purpose}{topic}:\n  {question.calculation.text} = "
 }
 
+// Stopping at the first contradiction means that dropping one answer can always end it.
+const not_used = "That wasn't used, since the answers are contradictory.\n"
+
 // Returns whole lines, or nothing. A line that's refused changes nothing.
-pub fn Session.reply(edit self, line: Str) -> Text {
-  @obey(line.trim()) catch e {
+pub fn Session.reply(edit self, typed: Str) -> Text {
+  @obey(input.read(typed, @width)) catch e {
+    // Correcting the line wouldn't get it used.
+    if @ending() is :contradicted { return not_used }
+
     match e {
       Problem(problem) => "That isn't a calculation: {problem.message}.\n"
       Misread(:not_a_number) =>
@@ -75,45 +82,30 @@ pub fn Session.reply(edit self, line: Str) -> Text {
   }
 }
 
-fn Session.obey(edit self, line: Str) -> Text {
-  if line.is_empty() { return "" }
-  if line.strip_prefix("drop") is some(number) { return @drop_answer(number.trim()) }
-  if @repeated_number(line) is some(number) { return "That's answer {number} already.\n" }
-
-  // Stopping at the first contradiction means that dropping one answer can always end it.
-  if @ending() is :contradicted {
-    return "That wasn't used, since the answers are contradictory.\n"
+fn Session.obey(edit self, line: Line) -> Text {
+  match line {
+    :blank => ""
+    :drop(number) => @drop_answer(number)
+    :own_answer(answer) => @volunteer(answer)
+    :response(text) => @respond(text)
   }
-
-  if @read_answer(line) is some(answer) {
-    @volunteered.push(answer.calculation.text)
-    return @record(answer)
-  }
-
-  question = @question else return @calculate(line)
-  if line == "skip" {
-    match question.topic {
-      :operations => @skipped.push(question.calculation.text)
-      :keyed_numbers => @skipped.extend(questions.for_keyed_numbers)
-    }
-
-    return @move_on()
-  }
-
-  @record(Answer { calculation: question.calculation, reading: parse_reading(line, @width) })
 }
 
-// Reads CALCULATION = ANSWER, and returns none if there's no equals sign.
-fn Session.read_answer(self, line: Str) -> Answer? {
-  (asked, some(shown)) = report.without_label(line).cut('=') else return none
-  Answer { calculation: calculation.parse(asked), reading: parse_reading(shown, @width) }
+fn Session.drop_answer(edit self, number: Int?) -> Text {
+  if number is some(given) and @evidence.remove(given) { return @move_on() }
+  "Say which answer to drop, by its number.\n"
 }
 
-// The number of the first answer that the line repeats. A whole line may just have been pasted
-// again, so recording it would let a slip check itself.
-fn Session.repeated_number(self, line: Str) -> Int? {
-  answer = try (@read_answer(line) catch _ { return none })
-  @evidence.entries.first_where(entry => is_repeat(answer, entry.answer))?.number
+fn Session.volunteer(edit self, answer: Answer) -> Text {
+  // A whole line may just have been pasted again, so recording it would let a slip check itself.
+  if @evidence.entries.first_where(entry => is_repeat(answer, entry.answer)) is some(first) {
+    return "That's answer {first.number} already.\n"
+  }
+
+  if @ending() is :contradicted { return not_used }
+
+  @volunteered.push(answer.calculation.text)
+  @record(answer)
 }
 
 fn is_repeat(answer: Answer, earlier: Answer) -> Bool {
@@ -123,14 +115,27 @@ fn is_repeat(answer: Answer, earlier: Answer) -> Bool {
 
 fn unspaced(text: Str) -> Text { text.words().list().join("") }
 
-fn Session.record(edit self, answer: Answer) -> Text {
-  @evidence.add(answer)
+// Takes the text as what the prompt asked for.
+fn Session.respond(edit self, text: Str) -> Text {
+  if @ending() is :contradicted { return not_used }
+
+  question = @question else return @calculate(text)
+  if text == "skip" { return @skip(question) }
+  @record(Answer { calculation: question.calculation, reading: parse_reading(text, @width) })
+}
+
+fn Session.skip(edit self, question: Question) -> Text {
+  match question.topic {
+    :operations => @skipped.push(question.calculation.text)
+    :keyed_numbers => @skipped.extend(questions.for_keyed_numbers)
+  }
+
   @move_on()
 }
 
-fn Session.drop_answer(edit self, word: Str) -> Text {
-  if word.to_int() is some(number) and @evidence.remove(number) { return @move_on() }
-  "Say which answer to drop, by its number.\n"
+fn Session.record(edit self, answer: Answer) -> Text {
+  @evidence.add(answer)
+  @move_on()
 }
 
 // Chooses the next question, or else concludes.

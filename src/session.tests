@@ -1,5 +1,6 @@
 import random
 import ./arithmetic { Arithmetic, Guard, ProductRounding }
+import ./calculation { Calculation }
 import ./digits { Base, Rounding }
 import ./display { Reading }
 import ./evidence { Entry }
