@@ -1,5 +1,5 @@
 // The answers so far, and the candidates that they leave.
-import ./family { Answer, Group, gives, is_among, misses }
+import ./family { Answer, Candidates, Group, gives, is_among, misses }
 import ./machine { Machine }
 
 pub data Entry {
@@ -11,14 +11,15 @@ pub data Entry {
 }
 
 pub type Evidence {
-  pub readonly candidates: List<Group>,
+  pub readonly candidates: Candidates,
   pub readonly entries: List<Entry> = [],
   pub readonly survivors: List<Group>,
   pub readonly next_number: Int = 1,
 }
   // A candidate is eliminated only by an answer that it can't give.
   claim every device: Machine {
-    if is_among(device, @candidates) and every entry in @entries { gives(device, entry.answer) } {
+    if is_among(device, @candidates.groups)
+        and every entry in @entries { gives(device, entry.answer) } {
       is_among(device, @survivors)
     }
   }
@@ -26,14 +27,15 @@ pub type Evidence {
   // No other is left.
   claim every device: Machine {
     if is_among(device, @survivors) {
-      is_among(device, @candidates) and every entry in @entries { not misses(device, entry.answer) }
+      is_among(device, @candidates.groups)
+        and every entry in @entries { not misses(device, entry.answer) }
     }
   }
 
   // If just one answer is wrong for a candidate, it's among that answer's rivals.
   claim every at in 0..@entries.size {
     every device: Machine {
-      if is_among(device, @candidates) and misses_only(device, @entries, at) {
+      if is_among(device, @candidates.groups) and misses_only(device, @entries, at) {
         is_among(device, @entries[at].rivals)
       }
     }
@@ -43,7 +45,7 @@ pub type Evidence {
   claim every at in 0..@entries.size {
     every device: Machine {
       if is_among(device, @entries[at].rivals) {
-        is_among(device, @candidates) and may_miss_only(device, @entries, at)
+        is_among(device, @candidates.groups) and may_miss_only(device, @entries, at)
       }
     }
   }
@@ -66,10 +68,10 @@ pub spec fn supplied(entries: [Entry]) -> [(Int, Answer)] {
   entries.map(entry => (entry.number, entry.answer))
 }
 
-pub fn Evidence.new(take candidates: List<Group>) -> Evidence {
+pub fn Evidence.new(take candidates: Candidates) -> Evidence {
   claim result.candidates == old candidates and result.entries.is_empty()
 
-  Evidence { survivors: candidates, candidates }
+  Evidence { survivors: candidates.groups, candidates }
 }
 
 pub fn Evidence.add(edit self, answer: Answer) {
@@ -132,7 +134,7 @@ pub fn Evidence.remove(edit self, number: Int) -> Bool {
 
   if not @entries.any(entry => entry.number == number) { return false }
 
-  @survivors = @candidates
+  @survivors = @candidates.groups
   for entry in replace(edit @entries, []) {
     if entry.number != number { @apply(entry.number, entry.answer) }
   }

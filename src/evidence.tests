@@ -26,7 +26,8 @@ test "survivors miss no answer, and an answer's rivals miss only that one" (acti
 
   everyone = members(groups)
 
-  var evidence = Evidence.new(groups), answers = List<(Int, Answer)>(), added = 0
+  var evidence = Evidence.new(Candidates.new(groups, none))
+  var answers = List<(Int, Answer)>(), added = 0
   for action in actions {
     match action {
       :add(probe, source) => {

@@ -56,8 +56,18 @@ pub fn precisions(base: Base) -> List<Int> {
   List.filled_by(60, at => at + 1).filter(digits => is_precision(base, digits))
 }
 
-// The limit is known from the start, so it adds no candidates. They all just have it.
-pub fn set_limit(edit groups: [Group], limit: Limit) {
+// What a session starts from. The limit for overflow is known from the start, so it adds no
+// candidates. They all just have it, each as a threshold in its own digits.
+pub type Candidates { pub readonly groups: List<Group>, pub readonly limit: Limit? }
+
+pub fn Candidates.new(take groups: List<Group>, limit: Limit?) -> Candidates {
+  // An answer may reach the limit, and the imitation has to give that one too.
+  if limit is some(known) { set_thresholds(edit groups, known) }
+
+  Candidates { groups, limit }
+}
+
+fn set_thresholds(edit groups: [Group], limit: Limit) {
   var thresholds = Map<(Base, Int), Threshold>()
   for edit group in groups {
     (base, digits) = (group.top.arithmetic.base, group.top.arithmetic.digits)

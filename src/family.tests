@@ -1,16 +1,15 @@
 import random
-import ./options
 import ./samples {
-  described, double, draw_machine, has_machine, hp, members, parsed, pocket, split_all, system_360,
-  with_rounding,
+  described, double, draw_machine, has_machine, hp, members, options_of, parsed, pocket, split_all,
+  system_360, with_rounding,
 }
 
 test "the family has each well-known machine once" {
   device = each(hp, pocket, system_360, double)
   groups = whole(device.display.width)
-  limit = device.arithmetic.min_exponent
-  homes = groups.filter(group => group.member(limit) == device)
-  expect homes.size == 1 and homes[0].lowest <= limit <= homes[0].highest()
+  exponent = device.arithmetic.min_exponent
+  homes = groups.filter(group => group.member(exponent) == device)
+  expect homes.size == 1 and homes[0].lowest <= exponent <= homes[0].highest()
 }
 
 // The other tests draw their devices from the family, so they wouldn't miss one that it lacks.
@@ -55,11 +54,9 @@ test "the family has each machine that README.md promises, once" (
 test "a limit gives each candidate the one that its own command would" {
   limit = Limit.read("1.7e38") else panic("it's a number")
   plain = whole(10).chunks(997).map(batch => batch[0])
-  var groups = copy plain
-  set_limit(edit groups, limit)
-  for at, group in groups {
+  for at, group in Candidates.new(plain, limit).groups {
     expect group
-      == Group { ..plain[at], top: described("{options.format(plain[at].top)} --overflow 1.7e38") }
+      == Group { ..plain[at], top: described("{options_of(plain[at].top)} --overflow 1.7e38") }
   }
 }
 

@@ -89,7 +89,7 @@ pub fn Needs.simplify(self, unit: Arithmetic) -> Arithmetic {
   var simple = unit
   if not @multiplies { simple.product_rounding = :from_exact(:chop) }
   if not @divides { simple.quotient_rounding = :chop }
-  if @holds_up_to is some(limit) and unit.min_exponent <= limit { simple.key_rounding = :chop }
+  if @holds_up_to is some(highest) and unit.min_exponent <= highest { simple.key_rounding = :chop }
   simple
 }
 

@@ -3,7 +3,6 @@ import io
 import system
 import ./calculation
 import ./display { Width }
-import ./family
 import ./machine { Machine }
 import ./options { MachineOptions }
 import ./overflow { Limit }
@@ -39,7 +38,7 @@ table exit_code(ending: Ending) -> u8 {
 
 fn ask(width: Width, limit: Limit?) -> Ending {
   io.write_stdout("{session.instructions}\n")
-  var conversation = Session.new(family.whole(width), width, limit), input = io.stdin()
+  var conversation = Session.from_whole_family(width, limit), input = io.stdin()
   is_echoed = Terminal.is_terminal(:input) and Terminal.is_terminal(:output)
   loop {
     io.write_stdout(conversation.prompt())
@@ -60,8 +59,9 @@ fn ask(width: Width, limit: Limit?) -> Ending {
 
 // The session learns only what a user would tell it: the display's width, the limit, and each
 // answer's text.
-fn simulate_device(device: Machine, limit: Limit?) -> Ending {
-  var conversation = Session.new(family.whole(device.display.width), device.display.width, limit)
+fn simulate_device(described: MachineOptions) -> Ending {
+  device = described.machine()
+  var conversation = Session.from_whole_family(described.display, described.overflow)
   while conversation.question is some(question) {
     line = device.answer(question.calculation).text()
     io.write_stdout("{conversation.prompt()}{line}\n")
@@ -93,7 +93,7 @@ fn run(print: fn([u8]) fails io.Error) -> u8 {
   command = cli.read<Command>("whatfloat", prints_help: false) catch e { return cli.report(e) }
   match command {
     :ask(chosen) => exit_code(ask(chosen.display, chosen.overflow))
-    :simulate(described) => exit_code(simulate_device(described.machine(), described.overflow))
+    :simulate(described) => exit_code(simulate_device(described))
     :imitate(calculations, described) => {
       imitate(described.machine(), calculations, print)
       0

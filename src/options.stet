@@ -53,9 +53,17 @@ pub fn MachineOptions.machine(self) -> Machine {
   }
 }
 
-// The options that describe this machine. It has rounded its limit, so that's passed as it was
-// typed.
-pub fn format(device: Machine, limit: Limit? = none) -> Text {
+// All that it takes to write a machine down. The machine has only its own rounding of the limit, so
+// this keeps the limit as it was typed.
+pub data Description { machine: Machine, limit: Limit? } where has_limit(machine.arithmetic, limit)
+
+fn has_limit(unit: Arithmetic, limit: Limit?) -> Bool {
+  unit.overflow == limit?.threshold(unit.base, unit.digits)
+}
+
+// The options that give this machine.
+pub fn format(description: Description) -> Text {
+  device = description.machine
   unit = device.arithmetic
   shortening = device.display.shortening
   own_roundings: List<(Text, Text)> = [
@@ -69,5 +77,5 @@ pub fn format(device: Machine, limit: Limit? = none) -> Text {
     + " --underflow {unit.underflow.name} --min-exponent {unit.min_exponent}"
     + " --display {device.display.width}"
     + (if shortening is :half_up { "" } else { " --display-rounding {shortening.rounding.word}" })
-    + if limit is some(typed) { " --overflow {typed}" } else { "" }
+    + if description.limit is some(typed) { " --overflow {typed}" } else { "" }
 }

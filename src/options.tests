@@ -1,5 +1,5 @@
 import random
-import ./samples { described, draw_machine }
+import ./samples { described, draw_machine, hp, options_of }
 
 test "a machine's options describe that machine" (seed: Int, other: Arithmetic) {
   var rng = random.new(seed)
@@ -10,7 +10,7 @@ test "a machine's options describe that machine" (seed: Int, other: Arithmetic) 
   }
 
   if rng.chance(0.5) { device.arithmetic.key_rounding = other.key_rounding }
-  line = format(device)
+  line = options_of(device)
   expect cli.parse<MachineOptions>("whatfloat", line.words().list()).machine() == device
 }
 
@@ -25,5 +25,12 @@ test "a rounding is named only where it differs from the sums'" {
       " --quotient-rounding half-up --key-rounding floor",
     ),
   )
-  expect format(described("{before} {given} {after}")) == "{before}{named} {after}"
+  expect options_of(described("{before} {given} {after}")) == "{before}{named} {after}"
+}
+
+test "a machine can be written down with its own limit, and no other" {
+  limits = [none, Limit.read("1e100"), Limit.read("2^127")]
+  (own, given) = (each(limits), each(limits))
+  machine = described(options_of(hp) + if own is some(typed) { " --overflow {typed}" } else { "" })
+  expect has_limit(machine.arithmetic, given) == (given == own)
 }

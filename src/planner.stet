@@ -112,11 +112,11 @@ fn best_against(rivals: [Group], survivor: Machine, choices: [Draft]) -> Draft? 
   choices[try first_lowest(scores, family.count(rivals))]
 }
 
-// Returns the position of the lowest score, if that's below the limit.
-fn first_lowest(scores: [Int], limit: Int) -> Int? {
-  claim (result is none) == scores.all(score => score >= limit)
+// Returns the position of the lowest score, if that's below the bound.
+fn first_lowest(scores: [Int], bound: Int) -> Int? {
+  claim (result is none) == scores.all(score => score >= bound)
   claim if result is some(at) {
-    0 <= at < scores.size and scores[at] < limit and scores.all(score => scores[at] <= score)
+    0 <= at < scores.size and scores[at] < bound and scores.all(score => scores[at] <= score)
   }
 
   // A tie goes to the first.
@@ -125,5 +125,5 @@ fn first_lowest(scores: [Int], limit: Int) -> Int? {
   }
 
   at = try scores.find_min_by(score => score)
-  if scores[at] < limit { at } else { none }
+  if scores[at] < bound { at } else { none }
 }

@@ -2,8 +2,7 @@ import ./arithmetic { Underflow }
 import ./calculation { Calculation }
 import ./display { Display, Reading }
 import ./digits { Rounding }
-import ./options
-import ./samples { described, holds_every_number, parsed, split_all, with_rounding }
+import ./samples { described, holds_every_number, options_of, parsed, split_all, with_rounding }
 
 // Otherwise there would be no keypad for them, and the questions would run out at once.
 test "the questions for any base tell every binary candidate from every decimal one" {
@@ -204,7 +203,7 @@ test "only a question on the widest displays gets as far as 1e18" {
     }
 
     device = Machine { ..shortest, display: Display { ..shortest.display, width } }
-    limited = described("{options.format(device)} --overflow {limit}")
+    limited = described("{options_of(device)} --overflow {limit}")
     for draft in on_operations([alone(device)]) + on_keyed_numbers([alone(device)]) {
       expect limited.answer(draft.calculation()) is not :error
     }

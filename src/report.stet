@@ -7,8 +7,7 @@ import ./family
 import ./input
 import ./listing
 import ./machine { Machine }
-import ./options
-import ./overflow { Limit }
+import ./options { Description }
 
 // Returns the first candidate that's left, if any is.
 pub fn imitation(evidence: Evidence) -> Machine? {
@@ -31,8 +30,9 @@ fn reproduces(device: Machine, entries: [Entry]) -> Bool {
 }
 
 // `is_finished` says that no question is left that would divide the candidates.
-pub fn conclusion(evidence: Evidence, is_finished: Bool, limit: Limit? = none) -> Text {
+pub fn conclusion(evidence: Evidence, is_finished: Bool) -> Text {
   device = imitation(evidence) else return contradiction(evidence.entries)
+  description = Description { machine: device, limit: evidence.candidates.limit }
   count = family.count(evidence.survivors)
   heading = if count == 1 {
     "One candidate is left:"
@@ -51,7 +51,7 @@ pub fn conclusion(evidence: Evidence, is_finished: Bool, limit: Limit? = none) -
   """
     {heading}
 
-    {indent(describe(device, limit))}
+    {indent(describe(description))}
 
     It gives every answer that was supplied:
 
@@ -59,7 +59,7 @@ pub fn conclusion(evidence: Evidence, is_finished: Bool, limit: Limit? = none) -
     {caution(evidence.entries)}
     To run the imitation:
 
-      whatfloat imitate {options.format(device, limit)}
+      whatfloat imitate {options.format(description)}
     """
 }
 
@@ -111,7 +111,8 @@ fn plain(entry: Entry) -> Text {
   if input.has_label(line) { numbered(entry) } else { line }
 }
 
-fn describe(device: Machine, limit: Limit? = none) -> Text {
+fn describe(description: Description) -> Text {
+  device = description.machine
   unit = device.arithmetic
   smallest = device.display.show(Float { significand: 1, exponent: unit.min_exponent }, unit.base)
   least = "{unit.base}^{unit.min_exponent}"
@@ -132,7 +133,7 @@ fn describe(device: Machine, limit: Limit? = none) -> Text {
     ["Keyed numbers", describe_keyed_numbers(unit)],
     ["Underflow", "a result below {least} {unit.underflow.meaning}"],
   ]
-  if limit is some(typed) {
+  if description.limit is some(typed) {
     rows.push(["Overflow", "a result of {typed} or more is an error"])
   }
 

@@ -1,12 +1,14 @@
 import random
 import ./digits { Base }
-import ./family { Answer, Group }
+import ./family { Answer, Candidates, Group }
 import ./samples {
   are_same_groups, described, draw_machine, hp, near, parsed, read_table, system_360,
 }
 
+fn unanswered(take groups: List<Group>) -> Evidence { Evidence.new(Candidates.new(groups, none)) }
+
 test "describes the one candidate that's left" {
-  var evidence = Evidence.new([Group { top: system_360, lowest: -66 }])
+  var evidence = unanswered([Group { top: system_360, lowest: -66 }])
   evidence.add(Answer { calculation: parsed("16^-65/2"), reading: :error })
   expect conclusion(evidence, true) == """
     One candidate is left:
@@ -36,7 +38,7 @@ test "describes the one candidate that's left" {
 }
 
 test "lists all the candidates that are left, and says why there are several" {
-  evidence = Evidence.new([Group { top: hp, lowest: -1100 }])
+  evidence = unanswered([Group { top: hp, lowest: -1100 }])
   finished = conclusion(evidence, true)
   expect finished.starts_with("1,002 candidates are left, which the questions couldn't separate.")
   expect finished.contains("-1100..-99") and finished.contains("--min-exponent -99 ")
@@ -48,7 +50,7 @@ test "a report's table, count and command read back as the survivors" (seed: Int
   var rng = random.new(seed)
   device = draw_machine(edit rng)
   tiny = "{device.arithmetic.base}^-{rng.below(1100)}"
-  var evidence = Evidence.new(near(device))
+  var evidence = unanswered(near(device))
   for text in rng.sample(["2/3", "(4/3 - 1)*3 - 1", "{tiny}/3", "{tiny}*7"], rng.below(4)) {
     evidence.add(Answer { calculation: parsed(text), reading: device.answer(parsed(text)) })
   }
@@ -64,7 +66,8 @@ test "a report's table, count and command read back as the survivors" (seed: Int
 }
 
 fn row_of(device: Machine, name: Str) -> Text {
-  describe(device).lines().filter_map(line => line.strip_prefix(name)).join("").trim()
+  rows = describe(Description { machine: device, limit: none })
+  rows.lines().filter_map(line => line.strip_prefix(name)).join("").trim()
 }
 
 // What the description says of the machine whose option has this value.

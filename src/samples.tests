@@ -9,7 +9,7 @@ import ./digits { Base, Rounding }
 import ./family { Group, Part }
 import ./machine { Machine }
 import ./memo { Memo }
-import ./options { MachineOptions }
+import ./options { Description, MachineOptions }
 import ./questions { Draft }
 
 pub fn parsed(text: Str) -> Calculation {
@@ -98,8 +98,10 @@ pub fn near(device: Machine) -> List<Group> {
 }
 
 pub fn has_machine(groups: [Group], device: Machine) -> Bool {
-  limit = device.arithmetic.min_exponent
-  groups.any(group => group.lowest <= limit <= group.highest() and group.member(limit) == device)
+  exponent = device.arithmetic.min_exponent
+  groups.any(group => {
+    group.lowest <= exponent <= group.highest() and group.member(exponent) == device
+  })
 }
 
 pub fn members(groups: [Group]) -> List<Machine> {
@@ -128,8 +130,13 @@ pub fn draw_machine(edit rng: random.Rng) -> Machine {
 pub fn draw_in_base(edit rng: random.Rng, base: Base, width: Width) -> Machine {
   groups = family.in_base(base, width)
   group = groups[rng.below(groups.size)]
-  limits = [group.highest(), group.highest() - 9, rng.between(group.lowest, group.highest()), -1100]
-  group.member(limits[rng.below(limits.size)])
+  exponents = [
+    group.highest(),
+    group.highest() - 9,
+    rng.between(group.lowest, group.highest()),
+    -1100,
+  ]
+  group.member(exponents[rng.below(exponents.size)])
 }
 
 // Whether the machine with the least range in the group takes each number in unchanged.
@@ -142,6 +149,9 @@ pub fn holds_every_number(group: Group, question: Calculation) -> Bool {
     not keyed.has_tail and keyed.trailing_place(unit.base) >= last_held
   })
 }
+
+// The options for a machine that has no limit.
+pub fn options_of(machine: Machine) -> Text { options.format(Description { machine, limit: none }) }
 
 // The machine that `imitate` would run, given these options.
 pub fn described(options: Str) -> Machine {

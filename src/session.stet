@@ -2,7 +2,7 @@
 import ./calculation { Problem }
 import ./display { Misread, Width, parse_reading }
 import ./evidence { Evidence }
-import ./family { Answer, Group }
+import ./family { Answer, Candidates }
 import ./input { Line }
 import ./overflow { Limit }
 import ./planner { Question }
@@ -24,7 +24,6 @@ pub const instructions = """
 
 pub type Session {
   width: Width,
-  limit: Limit?,
   evidence: Evidence,
   skipped: List<Text> = [],
   // The calculations that the user chose.
@@ -35,11 +34,12 @@ pub type Session {
 
 pub type Ending = identified | contradicted | stopped_early
 
-pub fn Session.new(take candidates: List<Group>, width: Width, limit: Limit? = none) -> Session {
-  // An answer may reach the limit, and the imitation has to give that one too.
-  if limit is some(known) { family.set_limit(edit candidates, known) }
+pub fn Session.from_whole_family(width: Width, limit: Limit?) -> Session {
+  Session.new(Candidates.new(family.whole(width), limit), width)
+}
 
-  var session = Session { width, limit, evidence: Evidence.new(candidates) }
+pub fn Session.new(take candidates: Candidates, width: Width) -> Session {
+  var session = Session { width, evidence: Evidence.new(candidates) }
   session.plan()
   session
 }
@@ -141,7 +141,7 @@ fn Session.record(edit self, answer: Answer) -> Text {
 // Chooses the next question, or else concludes.
 fn Session.move_on(edit self) -> Text {
   @plan()
-  if @question is none { "\n{report.conclusion(@evidence, true, @limit)}\n" } else { "" }
+  if @question is none { "\n{report.conclusion(@evidence, true)}\n" } else { "" }
 }
 
 fn Session.calculate(self, line: Str) -> Text {
@@ -165,5 +165,5 @@ pub fn Session.ending(self) -> Ending {
 // What's left to say if the user stops now.
 pub fn Session.farewell(self) -> Text {
   question = @question else return ""
-  "\n{report.conclusion(@evidence, question.purpose is not :divide, @limit)}\n"
+  "\n{report.conclusion(@evidence, question.purpose is not :divide)}\n"
 }

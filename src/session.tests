@@ -4,6 +4,7 @@ import ./calculation { Calculation }
 import ./digits { Base, Rounding }
 import ./display { Reading }
 import ./evidence { Entry }
+import ./family { Group }
 import ./machine { Machine }
 import ./questions
 import ./samples {
@@ -11,7 +12,12 @@ import ./samples {
   split_all, texts, with_rounding,
 }
 
-fn start(device: Machine) -> Session { Session.new(near(device), device.display.width) }
+fn start(device: Machine) -> Session { start_among(near(device)) }
+
+fn start_among(take groups: List<Group>) -> Session {
+  width = groups[0].top.display.width
+  Session.new(Candidates.new(groups, none), width)
+}
 
 fn Session.calculation(self) -> Calculation {
   (@question else panic("a question is open")).calculation
@@ -164,7 +170,7 @@ test "from the whole family, a device is found, and a wrong answer is noticed" (
   var rng = random.new(10 * base.radix + seed)
   width = rng.between(3, 30)
   device = draw_in_base(edit rng, base, width)
-  var truthful = Session.new(family.whole(width), width)
+  var truthful = Session.from_whole_family(width, none)
   var careless = copy truthful
   truthful.expect_to_find(device)
   careless.slip_later(device, edit rng)
@@ -175,7 +181,7 @@ test "a first answer that leads to any base is noticed" (base: Base, other_base:
   var rng = random.new(1000 * base.radix + other_base.radix)
   width = rng.between(3, 30)
   device = draw_in_base(edit rng, base, width)
-  var session = Session.new(family.whole(width), width), other = device
+  var session = Session.from_whole_family(width, none), other = device
   while other.answer(session.calculation()) == device.answer(session.calculation()) {
     other = draw_in_base(edit rng, other_base, width)
   }
@@ -201,7 +207,7 @@ test "a device whose range is shorter than any candidate's isn't mistaken for th
     "--base 4 --digits 5 --guard exact --rounding to-odd --underflow error --min-exponent -3"
       + " --display 3"
   )
-  var session = Session.new(family.whole(3), 3)
+  var session = Session.from_whole_family(3, none)
   _ = session.answer_all(device)
   expect session.ending() == :contradicted
 }
@@ -237,7 +243,7 @@ test "sums aren't given the rule of the other operations" {
     (quaternary, "half-down"),
   )
   device = described("{others} --rounding {sums}")
-  var session = Session.new(family.whole(device.display.width), device.display.width)
+  var session = Session.from_whole_family(device.display.width, none)
   _ = session.answer_all(device)
   expect session.ending() == :contradicted
 }
@@ -400,7 +406,7 @@ test "whatever is skipped or dropped, each question is the best one, and its num
   var rng = random.new(seed)
   device = draw_machine(edit rng)
   var user = User { device }
-  var session = Session.new(draw_candidates(edit rng, device), device.display.width)
+  var session = start_among(draw_candidates(edit rng, device))
   for _ in 0..rng.below(12) {
     user.judge(session)
     user.act(edit session, draw_action(edit rng), edit rng)
@@ -435,7 +441,7 @@ test "a question for a base that a slip led to isn't repeated, unless the user s
     group => group.top.arithmetic.guard is :exact
       and group.top.arithmetic.rounding is :half_up | :half_even
   )
-  var session = Session.new(candidates, 10)
+  var session = start_among(candidates)
   _ = session.reply(hp.answer(session.calculation()).text())
 
   stale = session.calculation()
@@ -490,7 +496,7 @@ fn draw_spelling(edit rng: random.Rng) -> Text {
 fn draw_session(edit rng: random.Rng) -> Session {
   device = draw_machine(edit rng)
   var user = User { device }
-  var session = Session.new(draw_candidates(edit rng, device), device.display.width)
+  var session = start_among(draw_candidates(edit rng, device))
   own = parsed(draw_spelling(edit rng))
   _ = session.record(Answer { calculation: own, reading: device.answer(own) })
   for _ in 0..rng.below(12) { user.act(edit session, draw_action(edit rng), edit rng) }
@@ -660,12 +666,13 @@ test "keyed numbers wait until no decimal candidate is left" {
   device = Machine { ..double, display: hp.display }
   var chopping = device
   chopping.arithmetic.key_rounding = :chop
-  var session = Session.new([device, chopping, hp].map(top => Group { top, lowest: -1100 }), 10)
+  var session = start_among([device, chopping, hp].map(top => Group { top, lowest: -1100 }))
   expect session.skip_all().all(text => not text.contains("."))
 }
 
 fn start_with_limit(device: Machine, limit: Str) -> Session {
-  Session.new(near(device), device.display.width, Limit.read(limit) else panic("a bad sample"))
+  candidates = Candidates.new(near(device), Limit.read(limit) else panic("a bad sample"))
+  Session.new(candidates, device.display.width)
 }
 
 test "an answer that overflows eliminates nothing, and the imitation gives it" {
@@ -741,7 +748,7 @@ test "a question isn't asked if one of its numbers overflows" {
   device = described(short_and_wide)
   rival = described(short_and_wide.replace("base 4", "base 10"))
   groups = [device, rival].map(top => Group { top, lowest: -4 })
-  var session = Session.new(groups, 30, Limit.read(limit))
+  var session = Session.new(Candidates.new(groups, Limit.read(limit)), 30)
   _ = session.reply("1/3 = {device.answer(parsed("1/3"))}")
   expect session.skip_all().has("4^37 + 4^-4") == is_asked
 }
