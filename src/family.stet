@@ -11,6 +11,7 @@ import ./digits { Base, Float, Rounding }
 import ./display { Display, Reading, Shortening, Width }
 import ./machine { Machine, evaluate, key_in }
 import ./memo { Memo }
+import ./needs { Needs }
 import ./overflow { Limit }
 
 // The machine `top`, and its like with each lower min_exponent as far as `lowest`.
@@ -335,7 +336,7 @@ pub fn tally(groups: [Group], calculation: Calculation) -> Map<Reading, Int> {
 // Counts the candidates that send each result to each display. They have one base and precision.
 fn tally_results(peers: [Group], calculation: Calculation) -> Map<(Float?, Display), Int> {
   program = key_in(peers[0].top.arithmetic, calculation)
-  needs = machine.needs_of(peers[0].top.arithmetic, program)
+  needs = Needs.new(calculation).narrowed_to(peers[0].top.arithmetic, program)
   var counts = Map<(Float?, Display), Int>()
   for alike in peers.chunks_by(group => (needs.simplify(group.top.arithmetic), group.lowest)) {
     var highest: Int = alike[0].highest()

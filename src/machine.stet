@@ -54,45 +54,6 @@ pub fn key_in(unit: Arithmetic, calculation: Calculation) -> List<Instruction> {
   })
 }
 
-// Which roundings a program can depend on, in one base and precision.
-pub type Needs {
-  multiplies: Bool,
-  divides: Bool,
-  // No keyed number is rounded with this min_exponent or a lower one. It's none if one is too long.
-  holds_up_to: Int?,
-}
-
-pub fn needs_of(unit: Arithmetic, program: [Instruction]) -> Needs {
-  numbers = program.filter_map(instruction => {
-    :load(number) = instruction else return none
-    if number.digits == 0 { none } else { some(number) }
-  })
-
-  are_short = numbers.all(number => {
-    not number.has_tail
-      and number.leading_place(unit.base) - number.trailing_place(unit.base) < unit.digits
-  })
-
-  Needs {
-    multiplies: program.has(:apply(:multiply)),
-    divides: program.has(:apply(:divide)),
-    holds_up_to: if are_short {
-      numbers.map(number => number.leading_place(unit.base)).min()
-    } else {
-      none
-    },
-  }
-}
-
-// Puts `chop` for each rounding that isn't needed, which leaves the program's result as it is.
-pub fn Needs.simplify(self, unit: Arithmetic) -> Arithmetic {
-  var simple = unit
-  if not @multiplies { simple.product_rounding = :from_exact(:chop) }
-  if not @divides { simple.quotient_rounding = :chop }
-  if @holds_up_to is some(highest) and unit.min_exponent <= highest { simple.key_rounding = :chop }
-  simple
-}
-
 // Every number that's keyed in, and every step's result, is rounded and may underflow or overflow.
 pub fn evaluate(unit: Arithmetic, program: [Instruction]) -> Outcome {
   claim result.same_down_to <= unit.min_exponent

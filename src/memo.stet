@@ -4,16 +4,20 @@ import ./calculation { Calculation }
 import ./digits { Base, Float }
 import ./display { Display, Reading }
 import ./machine { Instruction, evaluate, evaluates_alike, key_in }
+import ./needs { Needs }
 
 pub type Memo {
   pub readonly calculation: Calculation,
-  multiplies: Bool,
-  divides: Bool,
+  // These are never narrowed, since one memo serves several bases and precisions. It also
+  // eliminates candidates, and `evaluates_alike` proves nothing of machines that key numbers
+  // differently.
+  needs: Needs,
   outcomes: Map<Arithmetic, Outcome> = Map(),
   readings: Map<(Display, Float?, Base), Reading> = Map(),
 }
-  claim @multiplies == @calculation.steps.any(step => step is :apply(:multiply))
-  claim @divides == @calculation.steps.any(step => step is :apply(:divide))
+  claim @needs.multiplies == @calculation.steps.any(step => step is :apply(:multiply))
+  claim @needs.divides == @calculation.steps.any(step => step is :apply(:divide))
+  claim @needs.holds_up_to is none
   claim every unit, outcome in @outcomes { is_outcome(outcome, unit, @calculation) }
   claim every shown, reading in @readings { reading == shown.0.show(shown.1, shown.2) }
 
@@ -26,11 +30,7 @@ spec fn is_outcome(outcome: Outcome, unit: Arithmetic, calculation: Calculation)
 pub fn Memo.new(calculation: Calculation) -> Memo {
   claim result.calculation == calculation
 
-  Memo {
-    calculation,
-    multiplies: calculation.steps.any(step => step is :apply(:multiply)),
-    divides: calculation.steps.any(step => step is :apply(:divide)),
-  }
+  Memo { calculation, needs: Needs.new(calculation) }
 }
 
 pub fn Memo.evaluate(edit self, unit: Arithmetic, program: [Instruction]) -> Outcome {
@@ -42,9 +42,7 @@ pub fn Memo.evaluate(edit self, unit: Arithmetic, program: [Instruction]) -> Out
     if evaluate(unit.with_min_exponent(lower), program) returns own { own.value == result.value }
   }
 
-  var simple = unit
-  if not @multiplies { simple.product_rounding = :from_exact(:chop) }
-  if not @divides { simple.quotient_rounding = :chop }
+  simple = @needs.simplify(unit)
   outcome = if @outcomes.get(simple) is some(known) {
     known
   } else {
