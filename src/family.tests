@@ -1,7 +1,7 @@
 import random
 import ./samples {
-  described, double, draw_machine, has_machine, hp, members, options_of, parsed, pocket, split_all,
-  system_360, with_rounding,
+  alone, described, double, draw_machine, has_machine, hp, members, options_of, parsed, pocket,
+  split_all, system_360, with_rounding,
 }
 
 test "the family has each well-known machine once" {
@@ -129,7 +129,7 @@ test "any calculation divides a whole range as its members do, tried one by one"
   for member in members(groups) {
     shown = member.answer(calculation)
     edit side = if shown == reading { expected.agreeing } else { expected.differing }
-    side.push(Group { top: member, lowest: member.arithmetic.min_exponent })
+    side.push(alone(member))
     counts.increment(shown)
   }
 
@@ -163,8 +163,8 @@ test "neighbors that differ in one rounding are tallied and split as each would 
   tops.push(top)
 
   (base, highest) = (top.arithmetic.base, top.arithmetic.min_exponent)
-  groups = tops.map(device => Group { top: device, lowest: max(highest - 70, -1100) })
-    + [Group { top, lowest: highest }]
+  groups =
+    tops.map(device => Group { top: device, lowest: max(highest - 70, -1100) }) + [alone(top)]
   one_digit_more =
     "{base.power(top.arithmetic.digits + 1) - 1} - {base}^{top.arithmetic.digits + 1}"
   below_range = "{base}^{top.arithmetic.smallest_place() - 1}"

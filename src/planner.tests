@@ -4,8 +4,8 @@ import ./display { Display, Shortening }
 import ./family { Answer }
 import ./machine { Machine }
 import ./samples {
-  double, draw_machine, has_machine, holds_every_number, hp, near, parsed, pocket, system_360,
-  texts, with_rounding,
+  alone, double, draw_machine, has_machine, holds_every_number, hp, near, parsed, pocket,
+  system_360, texts, with_rounding,
 }
 
 // Asks until nothing divides the candidates, and returns those that are left.
@@ -29,8 +29,7 @@ fn interrogate(device: Machine, take candidates: List<Group>) -> List<Group> {
 
 test "a well-known machine is singled out" {
   device = each(hp, pocket, system_360, double)
-  expect interrogate(device, near(device))
-    == [Group { top: device, lowest: device.arithmetic.min_exponent }]
+  expect interrogate(device, near(device)) == [alone(device)]
 }
 
 test "the device is never eliminated" (seed: Int) {
@@ -49,7 +48,7 @@ test "a skipped question gives way to the next best" {
 
 test "of the questions that divide equally well, the shortest is asked first" {
   floor = with_rounding(hp, :floor)
-  groups = [hp, floor].map(top => Group { top, lowest: -99 })
+  groups = [hp, floor].map(alone)
   separating = texts(questions.on_operations(groups))
     .filter(text => hp.answer(parsed(text)) != floor.answer(parsed(text)))
   expect not separating.map(text => text.size).is_sorted()
@@ -78,7 +77,7 @@ test "related bases are separated even if every question for any base misses the
   }
 
   binary = family.in_base(:binary, 3).filter(group => group.top.arithmetic.digits == 10)
-  expect interrogate(device, binary + near(device)) == [Group { top: device, lowest: -180 }]
+  expect interrogate(device, binary + near(device)) == [alone(device)]
 }
 
 test "a display's ties are found even if the range is short" {
@@ -92,5 +91,5 @@ test "a display's ties are found even if the range is short" {
     display: Display { width: each(8, 16), shortening: each(Shortening.all) },
   }
 
-  expect interrogate(device, near(device)) == [Group { top: device, lowest: 0 }]
+  expect interrogate(device, near(device)) == [alone(device)]
 }

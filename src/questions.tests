@@ -2,7 +2,43 @@ import ./arithmetic { Underflow }
 import ./calculation { Calculation }
 import ./display { Display, Reading }
 import ./digits { Rounding }
-import ./samples { described, holds_every_number, options_of, parsed, split_all, with_rounding }
+import ./samples {
+  alone, described, holds_every_number, options_of, parsed, split_all, visible_roundings,
+  with_rounding,
+}
+
+// Every arithmetic in the base that has this rounding for everything, with its shortest range.
+fn shortest_ranges(base: Base, rounding: Rounding) -> List<Machine> {
+  family.in_base(base, 3).map(group => group.top).filter(device => {
+    device == with_rounding(device, rounding) and device.display.shortening is :half_up
+  })
+}
+
+// For each precision, every arithmetic that has this kind of underflow, with its shortest range.
+fn shortest_by_precision(base: Base, underflow: Underflow) -> List<List<Machine>> {
+  devices = family.in_base(base, 3).map(group => group.top).filter(device => {
+    device.arithmetic.underflow == underflow and device.display.shortening is :half_up
+  })
+
+  devices.group_by(device => device.arithmetic.digits).values()
+}
+
+// Splits the devices by their answers, and returns the classes that still need to be split.
+fn left_alike(
+  devices: [Machine],
+  asked: [Draft],
+  needs_split: fn([Machine]) -> Bool,
+) -> List<List<Machine>> {
+  var alike: List<List<Machine>> = [copy devices]
+  for draft in asked {
+    question = draft.calculation()
+    alike = alike
+      .flat_map(class => class.group_by(device => device.answer(question)).values())
+      .filter(class => needs_split(class))
+  }
+
+  alike
+}
 
 // Otherwise there would be no keypad for them, and the questions would run out at once.
 test "the questions for any base tell every binary candidate from every decimal one" {
@@ -23,63 +59,17 @@ test "the questions for any base tell every binary candidate from every decimal 
   expect classes.size == 0
 }
 
-// Every arithmetic in the base that has this rounding for everything, with its shortest range.
-fn shortest_ranges(base: Base, rounding: Rounding) -> List<Machine> {
-  family.in_base(base, 3).map(group => group.top).filter(device => {
-    device == with_rounding(device, rounding) and device.display.shortening is :half_up
-  })
-}
-
-// For each precision, every arithmetic that has this kind of underflow, with its shortest range.
-fn shortest_by_precision(base: Base, underflow: Underflow) -> List<List<Machine>> {
-  devices = family.in_base(base, 3).map(group => group.top).filter(device => {
-    device.arithmetic.underflow == underflow and device.display.shortening is :half_up
-  })
-
-  devices.group_by(device => device.arithmetic.digits).values()
-}
-
-fn alone(device: Machine) -> Group {
-  Group { top: device, lowest: device.arithmetic.min_exponent }
-}
-
 test "the questions tell every two roundings apart, at every precision and with any guard" {
   set_time_limit(120s)
   for device in shortest_ranges(each(Base.all), :chop) {
-    var alike: List<List<Machine>> = [Rounding.all.map(rounding => with_rounding(device, rounding))]
-    for draft in on_operations(alike[0].map(alone)) {
-      question = draft.calculation()
-      alike = alike
-        .flat_map(class => class.group_by(other => other.answer(question)).values())
-        .filter(class => class.size > 1)
-    }
-
-    expect alike == []
+    devices = Rounding.all.map(rounding => with_rounding(device, rounding))
+    expect left_alike(devices, on_operations(devices.map(alone)), class => class.size > 1) == []
   }
-}
-
-// In base 2, an adder with no guard digits only ever rounds a tie. But a quotient that's in range
-// is never one, and nor is a keyed number of three digits. This names each rounding by what can be
-// seen of it.
-fn visible_roundings(unit: Arithmetic) -> List<Text> {
-  var words: List<Text> = [
-    unit.rounding.word,
-    unit.product_rounding.text(),
-    unit.quotient_rounding.word,
-    unit.key_rounding.word,
-  ]
-  if unit.base is :binary and unit.guard is :no_digits {
-    words[0] = words[0].replace("half-down", "chop").replace("half-ceiling", "ceiling")
-    if unit.underflow is not :gradual { words[2] = words[2].replace("half-down", "half-up") }
-    words[3] = words[3].replace("half-down", "half-up")
-  }
-
-  words
 }
 
 fn are_mixed(devices: [Machine]) -> Bool {
-  first = visible_roundings(devices[0].arithmetic)
-  devices.any(device => visible_roundings(device.arithmetic) != first)
+  first = visible_roundings(devices[0])
+  devices.any(device => visible_roundings(device) != first)
 }
 
 // Rules 7 and 8 in NOTES.md.
@@ -89,22 +79,15 @@ test "the questions tell every two mixtures apart, at every precision and with a
 ) {
   set_time_limit(120s)
   for peers in shortest_by_precision(base, underflow) {
-    var alike: List<List<Machine>> = [copy peers]
-    for draft in on_operations(peers.map(alone)) + on_keyed_numbers(peers.map(alone)) {
-      question = draft.calculation()
-      alike = alike
-        .flat_map(class => class.group_by(other => other.answer(question)).values())
-        .filter(class => are_mixed(class))
-    }
-
-    expect alike == []
+    asked = on_operations(peers.map(alone)) + on_keyed_numbers(peers.map(alone))
+    expect left_alike(peers, asked, are_mixed) == []
   }
 }
 
 // The base, the precision, and what can be seen of the rounding for sums.
-fn visible_adder(device: Machine) -> (Base, Int, Text) {
+fn visible_adder(device: Machine) -> (Base, Int, Rounding) {
   unit = device.arithmetic
-  (unit.base, unit.digits, visible_roundings(unit)[0])
+  (unit.base, unit.digits, visible_roundings(device).sums)
 }
 
 test "sums alone tell each base, precision and rounding from the rest" (base: Base) {
@@ -117,16 +100,10 @@ test "sums alone tell each base, precision and rounding from the rest" (base: Ba
 
   own = adders.filter(device => device.arithmetic.base == base)
   for digits, peers in own.group_by(device => device.arithmetic.digits) {
-    var alike: List<List<Machine>> = [adders]
-    for draft in adder_checks([alone(peers[0])]) {
-      question = draft.calculation()
-      alike = alike
-        .flat_map(class => class.group_by(other => other.answer(question)).values())
-        .filter(class => {
-          kinds = Set.of(class.map(visible_adder))
-          kinds.size > 1 and kinds.any(kind => kind.0 == base and kind.1 == digits)
-        })
-    }
+    alike = left_alike(adders, adder_checks([alone(peers[0])]), class => {
+      kinds = Set.of(class.map(visible_adder))
+      kinds.size > 1 and kinds.any(kind => kind.0 == base and kind.1 == digits)
+    })
 
     expect alike == []
   }

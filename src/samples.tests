@@ -1,7 +1,7 @@
 // Machines and calculations that several modules' tests use.
 import cli
 import random
-import ./arithmetic { Arithmetic }
+import ./arithmetic { Arithmetic, ProductRounding }
 import ./calculation { Calculation }
 import ./convert { convert_big }
 import ./display { Display, Width }
@@ -91,10 +91,43 @@ pub fn with_rounding(device: Machine, rounding: Rounding) -> Machine {
   Machine { ..device, arithmetic }
 }
 
+pub data Roundings {
+  sums: Rounding,
+  products: ProductRounding,
+  quotients: Rounding,
+  keyed_numbers: Rounding,
+}
+
+// In base 2, an adder with no guard digits only ever rounds a tie. But a quotient that's in range
+// is never one, and nor is a keyed number of three digits. This names each rounding by what can be
+// seen of it.
+pub fn visible_roundings(device: Machine) -> Roundings {
+  unit = device.arithmetic
+  var seen = Roundings {
+    sums: unit.rounding,
+    products: unit.product_rounding,
+    quotients: unit.quotient_rounding,
+    keyed_numbers: unit.key_rounding,
+  }
+
+  if unit.base is :binary and unit.guard is :no_digits {
+    if seen.sums is :half_down { seen.sums = :chop }
+    if seen.sums is :half_ceiling { seen.sums = :ceiling }
+    if seen.quotients is :half_down and unit.underflow is not :gradual { seen.quotients = :half_up }
+    if seen.keyed_numbers is :half_down { seen.keyed_numbers = :half_up }
+  }
+
+  seen
+}
+
 // A part of the family that's quick to search: the device's base, and its precision or one more.
 pub fn near(device: Machine) -> List<Group> {
   groups = family.in_base(device.arithmetic.base, device.display.width)
   groups.filter(group => 0 <= group.top.arithmetic.digits - device.arithmetic.digits <= 1)
+}
+
+pub fn alone(device: Machine) -> Group {
+  Group { top: device, lowest: device.arithmetic.min_exponent }
 }
 
 pub fn has_machine(groups: [Group], device: Machine) -> Bool {

@@ -8,8 +8,8 @@ import ./family { Group }
 import ./machine { Machine }
 import ./questions
 import ./samples {
-  described, double, draw_in_base, draw_machine, has_machine, holds_every_number, hp, near, parsed,
-  split_all, texts, with_rounding,
+  alone, described, double, draw_in_base, draw_machine, has_machine, holds_every_number, hp, near,
+  parsed, split_all, texts, visible_roundings, with_rounding,
 }
 
 fn start(device: Machine) -> Session { start_among(near(device)) }
@@ -252,7 +252,7 @@ test "sums aren't given the rule of the other operations" {
 fn passing_for(candidate: Machine, others: [Machine]) -> List<Machine> {
   var session = start(candidate)
   session.expect_to_find(candidate)
-  var passing = others.map(top => Group { top, lowest: top.arithmetic.min_exponent })
+  var passing = others.map(alone)
   for entry in session.evidence.entries { passing = family.sift(passing, entry.answer).agreeing }
   passing.map(group => group.top)
 }
@@ -266,15 +266,6 @@ fn every_mixture(device: Machine) -> List<Machine> {
       Machine { ..device, arithmetic: unit }
     })
   }))
-}
-
-// The rule for sums, or the one that it equals in base 2 with no guard digits.
-fn visible_rule(unit: Arithmetic) -> Rounding {
-  match (unit.base, unit.guard, unit.rounding) {
-    (:binary, :no_digits, :half_down) => :chop
-    (:binary, :no_digits, :half_ceiling) => :ceiling
-    else => unit.rounding
-  }
 }
 
 // Rule 7 in NOTES.md. A device is described as a candidate just if it gives all of that one's
@@ -297,7 +288,7 @@ test "sums that round to nearest never pass for another rule, whatever the rest 
     .filter(unit => unit.rounding != rounding)
     .flat_map(arithmetic => every_mixture(Machine { ..candidate, arithmetic }))
   for device in passing_for(candidate, others) {
-    expect visible_rule(device.arithmetic) == visible_rule(candidate.arithmetic)
+    expect visible_roundings(device).sums == visible_roundings(candidate).sums
   }
 }
 
@@ -445,7 +436,7 @@ test "a question for a base that a slip led to isn't repeated, unless the user s
   _ = session.reply(hp.answer(session.calculation()).text())
 
   stale = session.calculation()
-  expect not holds_every_number(Group { top: device, lowest: -1022 }, stale)
+  expect not holds_every_number(alone(device), stale)
   is_volunteered = each(false, true)
   shown = device.answer(stale).text()
   _ = session.reply(if is_volunteered { "{stale.text} = {shown}" } else { shown })
