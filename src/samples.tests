@@ -172,6 +172,13 @@ pub fn draw_in_base(edit rng: random.Rng, base: Base, width: Width) -> Machine {
   group.member(exponents[rng.below(exponents.size)])
 }
 
+// The device's own range, and a few others from every base.
+pub fn draw_candidates(edit rng: random.Rng, device: Machine) -> List<Group> {
+  all = near(device)
+    + Base.all.flat_map(base => rng.sample(family.in_base(base, device.display.width), 12))
+  Set.of(all).keys().filter(group => has_machine([group], device) or rng.chance(0.2))
+}
+
 // Whether the machine with the least range in the group takes each number in unchanged.
 pub fn holds_every_number(group: Group, question: Calculation) -> Bool {
   unit = group.top.arithmetic

@@ -24,7 +24,7 @@ pub const instructions = """
 
 pub type Session {
   width: Width,
-  evidence: Evidence,
+  pub readonly evidence: Evidence,
   skipped: List<Text> = [],
   // The calculations that the user chose.
   volunteered: List<Text> = [],

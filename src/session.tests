@@ -1,6 +1,9 @@
 import random
 import ./arithmetic { Arithmetic, Guard, ProductRounding }
-import ./calculation { Calculation }
+import ./conversations {
+  answer_all, expect_to_find, expect_to_notice, open_question, says_keyed, skip_all, start,
+  start_among,
+}
 import ./digits { Base, Rounding }
 import ./display { Reading }
 import ./evidence { Entry }
@@ -8,33 +11,14 @@ import ./family { Group }
 import ./machine { Machine }
 import ./questions
 import ./samples {
-  alone, described, double, draw_in_base, draw_machine, has_machine, holds_every_number, hp, near,
-  parsed, split_all, texts, visible_roundings, with_rounding,
+  alone, described, double, draw_candidates, draw_in_base, draw_machine, has_machine,
+  holds_every_number, hp, near, parsed, split_all, texts, visible_roundings, with_rounding,
 }
-
-fn start(device: Machine) -> Session { start_among(near(device)) }
-
-fn start_among(take groups: List<Group>) -> Session {
-  width = groups[0].top.display.width
-  Session.new(Candidates.new(groups, none), width)
-}
-
-fn Session.calculation(self) -> Calculation {
-  (@question else panic("a question is open")).calculation
-}
-
-fn Session.says_keyed(self) -> Bool { @prompt().contains("keyed numbers") }
-
-// Answers truthfully until the questions run out, and returns the last reply.
-fn Session.answer_all(edit self, device: Machine) -> Text {
-  var reply = ""
-  while @question is some(question) { reply = @reply(device.answer(question.calculation).text()) }
-  reply
-}
+import ./users { User, draw_action }
 
 test "ends with a description, and then works as the imitation" {
   var session = start(hp)
-  expect session.answer_all(hp).contains("One candidate is left")
+  expect answer_all(edit session, hp).contains("One candidate is left")
   expect session.ending() == :identified and session.farewell() == ""
   expect session.reply("1/3*3") == "0.9999999999\n"
   expect session.reply("2. - 1") == "1\n"
@@ -66,7 +50,7 @@ test "dropping an answer brings its candidates back" {
   _ = other.reply("1e-99/2 = 0")
   expect session.evidence.survivors == other.evidence.survivors
   expect session.prompt().contains("Question 3,")
-  expect session.answer_all(hp).contains("One candidate is left")
+  expect answer_all(edit session, hp).contains("One candidate is left")
 }
 
 test "skipping every question leaves every candidate, and says where they differ" {
@@ -108,12 +92,8 @@ test "points out the answers that conflict, and goes on once one is dropped" {
   expect session.ending() == :contradicted
   expect session.reply(each("1 + 1", "1 + 1 = 2", "skip")).starts_with("That wasn't used")
   expect session.reply("drop 2").contains("contradictory")
-  expect session.reply("drop 3") == "" and session.answer_all(hp).contains("One candidate is left")
-}
-
-fn Session.expect_to_find(edit self, device: Machine) {
-  expect not @answer_all(device).contains("Nothing has checked")
-  expect @ending() == :identified and has_machine(@evidence.survivors, device)
+  expect session.reply("drop 3") == ""
+    and answer_all(edit session, hp).contains("One candidate is left")
 }
 
 test "true answers end with the device among the candidates, and every answer checked" (seed: Int) {
@@ -121,20 +101,7 @@ test "true answers end with the device among the candidates, and every answer ch
   var rng = random.new(seed)
   device = draw_machine(edit rng)
   var session = start(device)
-  session.expect_to_find(device)
-}
-
-// Mistypes the next answer, and gives all the others truly.
-fn Session.expect_to_notice(edit self, device: Machine, mistake: Str) {
-  text = @calculation().text
-  number = @evidence.next_number
-  ending = @reply(mistake) + @answer_all(device)
-  expect @ending() == :contradicted and not ending.contains("whatfloat imitate")
-  expect ending.contains("{number}. {text} = {mistake}, where the other answers allow")
-
-  _ = @reply("drop {number}")
-  _ = @answer_all(device)
-  expect @ending() == :identified and has_machine(@evidence.survivors, device)
+  expect_to_find(edit session, device)
 }
 
 // The mistake is the hardest kind to notice: an answer that another candidate would give.
@@ -145,9 +112,10 @@ fn Session.slip_later(edit self, device: Machine, edit rng: random.Rng) {
     }
   }
 
-  truth = device.answer(@calculation())
-  others = family.tally(@evidence.survivors, @calculation()).keys().filter(other => other != truth)
-  @expect_to_notice(device, rng.choice(others)?.text() else "777")
+  truth = device.answer(open_question(self))
+  others =
+    family.tally(@evidence.survivors, open_question(self)).keys().filter(other => other != truth)
+  expect_to_notice(edit self, device, rng.choice(others)?.text() else "777")
 }
 
 test "any one wrong answer is noticed, and is among those pointed out" (seed: Int) {
@@ -172,7 +140,7 @@ test "from the whole family, a device is found, and a wrong answer is noticed" (
   device = draw_in_base(edit rng, base, width)
   var truthful = Session.from_whole_family(width, none)
   var careless = copy truthful
-  truthful.expect_to_find(device)
+  expect_to_find(edit truthful, device)
   careless.slip_later(device, edit rng)
 }
 
@@ -182,11 +150,11 @@ test "a first answer that leads to any base is noticed" (base: Base, other_base:
   width = rng.between(3, 30)
   device = draw_in_base(edit rng, base, width)
   var session = Session.from_whole_family(width, none), other = device
-  while other.answer(session.calculation()) == device.answer(session.calculation()) {
+  while other.answer(open_question(session)) == device.answer(open_question(session)) {
     other = draw_in_base(edit rng, other_base, width)
   }
 
-  session.expect_to_notice(device, other.answer(session.calculation()).text())
+  expect_to_notice(edit session, device, other.answer(open_question(session)).text())
 }
 
 test "a device whose range is beyond the family's isn't mistaken for the deepest candidate" {
@@ -208,7 +176,7 @@ test "a device whose range is shorter than any candidate's isn't mistaken for th
       + " --display 3"
   )
   var session = Session.from_whole_family(3, none)
-  _ = session.answer_all(device)
+  _ = answer_all(edit session, device)
   expect session.ending() == :contradicted
 }
 
@@ -219,7 +187,7 @@ test "no device passes for a candidate with a longer range" (seed: Int, is_error
   device.arithmetic.underflow = if is_error { :error } else { :flush }
   device.arithmetic.min_exponent = 2 - device.arithmetic.digits
   var session = start(device)
-  _ = session.answer_all(device)
+  _ = answer_all(edit session, device)
   expect session.ending() == :contradicted
 }
 
@@ -244,14 +212,14 @@ test "sums aren't given the rule of the other operations" {
   )
   device = described("{others} --rounding {sums}")
   var session = Session.from_whole_family(device.display.width, none)
-  _ = session.answer_all(device)
+  _ = answer_all(edit session, device)
   expect session.ending() == :contradicted
 }
 
 // Answers truly for the candidate, and returns those of the others that would answer alike.
 fn passing_for(candidate: Machine, others: [Machine]) -> List<Machine> {
   var session = start(candidate)
-  session.expect_to_find(candidate)
+  expect_to_find(edit session, candidate)
   var passing = others.map(alone)
   for entry in session.evidence.entries { passing = family.sift(passing, entry.answer).agreeing }
   passing.map(group => group.top)
@@ -292,16 +260,6 @@ test "sums that round to nearest never pass for another rule, whatever the rest 
   }
 }
 
-// A user, who remembers what they've typed.
-data User {
-  device: Machine,
-  skipped: List<Text> = [],
-  has_skipped_keyed: Bool = false,
-  volunteered: List<Text> = [],
-  // The numbers of the answers that were mistyped.
-  slips: List<Int> = [],
-}
-
 // How many candidates a question would leave, added up over each one that the device might be.
 fn total_left(groups: [Group], text: Str) -> Int {
   question = parsed(text)
@@ -317,7 +275,7 @@ fn User.judge(self, session: Session) {
   text = question.calculation.text
   survivors = session.evidence.survivors
   expect not @skipped.has(text)
-  if session.says_keyed() {
+  if says_keyed(session) {
     expect not @has_skipped_keyed
       and not survivors.any(group => group.top.arithmetic.base.is_decimal())
     expect text.split_in(ascii_set("+-*/() ")).all(number => {
@@ -347,49 +305,6 @@ fn User.judge(self, session: Session) {
   }
 }
 
-// The device's own range, and a few others from every base.
-fn draw_candidates(edit rng: random.Rng, device: Machine) -> List<Group> {
-  all = near(device)
-    + Base.all.flat_map(base => rng.sample(family.in_base(base, device.display.width), 12))
-  Set.of(all).keys().filter(group => has_machine([group], device) or rng.chance(0.2))
-}
-
-type Action = answer | slip | skip | volunteer | drop
-
-fn draw_action(edit rng: random.Rng) -> Action {
-  Action.all[rng.weighted([3.0, 1.0, 1.0, 0.5, 1.0]) else panic("they're positive")]
-}
-
-fn User.act(edit self, edit session: Session, action: Action, edit rng: random.Rng) {
-  evidence = session.evidence
-  question = session.question?.calculation
-  if action is :drop or question is none {
-    entry = rng.choice(evidence.entries) else return
-    _ = session.reply("drop {entry.number}")
-    return
-  }
-
-  calculation = question else return
-  match action {
-    :answer | :drop => _ = session.reply(@device.answer(calculation).text())
-    :slip => {
-      other = rng.choice(evidence.survivors) else panic("there's a question")
-      @slips.push(evidence.next_number)
-      _ = session.reply(other.top.answer(calculation).text())
-    }
-    :skip => {
-      @skipped.push(calculation.text)
-      if session.says_keyed() { @has_skipped_keyed = true }
-      _ = session.reply("skip")
-    }
-    :volunteer => {
-      text = ["0.1*3 - 0.3", "2^-70 + 1/7", "1e-30*1e-9"][rng.below(3)]
-      @volunteered.push(text)
-      _ = session.reply("{text} = {@device.answer(parsed(text))}")
-    }
-  }
-}
-
 test "whatever is skipped or dropped, each question is the best one, and its numbers are exact" (
   seed: Int,
 ) {
@@ -415,17 +330,6 @@ test "whatever is skipped or dropped, each question is the best one, and its num
   expect has_machine(session.evidence.survivors, device)
 }
 
-// Returns the questions that are offered to a user who skips them all.
-fn Session.skip_all(edit self) -> List<Text> {
-  var offered = List<Text>()
-  while @question is some(question) {
-    offered.push(question.calculation.text)
-    _ = @reply("skip")
-  }
-
-  offered
-}
-
 test "a question for a base that a slip led to isn't repeated, unless the user supplied it" {
   device = Machine { ..double, display: hp.display }
   candidates = (near(hp) + near(device)).filter(
@@ -433,9 +337,9 @@ test "a question for a base that a slip led to isn't repeated, unless the user s
       and group.top.arithmetic.rounding is :half_up | :half_even
   )
   var session = start_among(candidates)
-  _ = session.reply(hp.answer(session.calculation()).text())
+  _ = session.reply(hp.answer(open_question(session)).text())
 
-  stale = session.calculation()
+  stale = open_question(session)
   expect not holds_every_number(alone(device), stale)
   is_volunteered = each(false, true)
   shown = device.answer(stale).text()
@@ -443,7 +347,7 @@ test "a question for a base that a slip led to isn't repeated, unless the user s
   _ = session.reply("drop 1")
   expect has_machine(session.evidence.survivors, device)
 
-  expect session.skip_all().has(stale.text) == is_volunteered
+  expect skip_all(edit session).has(stale.text) == is_volunteered
   expect report.conclusion(session.evidence, true).contains("may be hidden:\n\n  2. {stale.text}")
 }
 
@@ -555,7 +459,7 @@ test "pasting a report with its numbers, or more than once, is the same as pasti
 test "a slip that's supplied twice is still noticed" {
   var session = start(hp)
   session.paste("10 + 5e-9 = 10\n10 + 5e-9 = 10")
-  ending = session.answer_all(hp)
+  ending = answer_all(edit session, hp)
   expect session.ending() == :contradicted
   expect ending.contains("1. 10 + 5e-9 = 10, where the other answers allow 10.00000001")
 }
@@ -582,7 +486,7 @@ test "an answer that was dropped can be supplied again" {
 test "when a calculation is asked again, only the answer by itself is a check" {
   var session = start(hp)
   _ = session.reply("2/3 = 0.6666666667")
-  while session.calculation().text != "2/3" { _ = session.reply("skip") }
+  while open_question(session).text != "2/3" { _ = session.reply("skip") }
   expect session.reply("2/3 = 0.6666666667") == "That's answer 1 already.\n"
   expect session.unchecked_numbers() == [1]
 
@@ -597,8 +501,8 @@ const single_range = "--underflow flush --min-exponent -126 --display 9"
 // Answers truly, as far as the first question on keyed numbers.
 fn start_at_keyed_numbers(device: Machine) -> Session {
   var session = start(device)
-  while not session.says_keyed() {
-    _ = session.reply(device.answer(session.calculation()).text())
+  while not says_keyed(session) {
+    _ = session.reply(device.answer(open_question(session)).text())
   }
 
   session
@@ -608,7 +512,7 @@ test "chopped keyed numbers are found" {
   options = "{single} --key-rounding chop {single_range}"
   var session = start_at_keyed_numbers(described(options))
   expect session.prompt().contains(", to divide 2 candidates, with keyed numbers:\n")
-  ending = session.answer_all(described(options))
+  ending = answer_all(edit session, described(options))
   expect ending.contains("One candidate is left") and ending.ends_with("imitate {options}\n")
 }
 
@@ -616,7 +520,7 @@ test "a slip that would change only the keyed numbers is noticed" {
   devices = ["", "--key-rounding chop"].map(option => described("{single} {option} {single_range}"))
   (device, other) = each((devices[0], devices[1]), (devices[1], devices[0]))
   var session = start_at_keyed_numbers(device)
-  session.expect_to_notice(device, other.answer(session.calculation()).text())
+  expect_to_notice(edit session, device, other.answer(open_question(session)).text())
 }
 
 test "a device that converts strangely gets an imitation, after one skip" {
@@ -624,11 +528,11 @@ test "a device that converts strangely gets an imitation, after one skip" {
   var session = start_at_keyed_numbers(device)
   number = session.evidence.next_number
   expect session.reply("3e-5").contains("contradictory")
-  expect session.reply("drop {number}") == "" and session.says_keyed()
+  expect session.reply("drop {number}") == "" and says_keyed(session)
 
   var ending = session.reply("skip")
   while session.question is some(question) {
-    expect not session.says_keyed()
+    expect not says_keyed(session)
     ending = session.reply(device.answer(question.calculation).text())
   }
 
@@ -640,12 +544,12 @@ test "a device that converts strangely gets an imitation, after one skip" {
 test "skipping a check of keyed numbers leaves their answer unchecked" {
   device = described("{single} --key-rounding chop {single_range}")
   var session = start_at_keyed_numbers(device), skips = 0
-  (number, first) = (session.evidence.next_number, session.calculation())
+  (number, first) = (session.evidence.next_number, open_question(session))
   var ending = session.reply(device.answer(first).text())
   while session.question is some(question) {
-    if session.says_keyed() { skips += 1 }
+    if says_keyed(session) { skips += 1 }
     ending = session.reply(
-      if session.says_keyed() { "skip" } else { device.answer(question.calculation).text() }
+      if says_keyed(session) { "skip" } else { device.answer(question.calculation).text() }
     )
   }
 
@@ -658,7 +562,7 @@ test "keyed numbers wait until no decimal candidate is left" {
   var chopping = device
   chopping.arithmetic.key_rounding = :chop
   var session = start_among([device, chopping, hp].map(top => Group { top, lowest: -1100 }))
-  expect session.skip_all().all(text => not text.contains("."))
+  expect skip_all(edit session).all(text => not text.contains("."))
 }
 
 fn start_with_limit(device: Machine, limit: Str) -> Session {
@@ -671,7 +575,7 @@ test "an answer that overflows eliminates nothing, and the imitation gives it" {
   before = session.evidence.survivors
   expect session.reply("1e60*1e60 = error") == "" and session.evidence.survivors == before
 
-  ending = session.answer_all(hp)
+  ending = answer_all(edit session, hp)
   expect ending.contains("One candidate is left") and ending.contains("\n  1e60*1e60 = error\n")
   command = ending.lines().last()?.trim().strip_prefix("whatfloat imitate ") else panic("it's last")
   expect described(command).answer(parsed("1e60*1e60")) == :error
@@ -686,7 +590,7 @@ test "an answer that's past the limit gets no imitation" {
 
 test "candidates differ at the prompt only if some of them stay below the limit" {
   var session = start_with_limit(hp, "1e100")
-  _ = session.skip_all()
+  _ = skip_all(edit session)
   expect session.reply("2e60*1e60/3") == "error\n"
   expect session.reply("9.999999999e99 + 9e89").starts_with("9.999999999e99  (other candidates")
 }
@@ -728,7 +632,7 @@ test "a device is found even if a question would have reached its limit" {
   limit = each("1e18", "4^37", "1.89e22")
   device = described("{short_and_wide} --overflow {limit}")
   var session = start_with_limit(device, limit)
-  _ = session.answer_all(device)
+  _ = answer_all(edit session, device)
   expect session.ending() == :identified
   expect has_machine(session.evidence.survivors, device)
 }
@@ -741,5 +645,5 @@ test "a question isn't asked if one of its numbers overflows" {
   groups = [device, rival].map(top => Group { top, lowest: -4 })
   var session = Session.new(Candidates.new(groups, Limit.read(limit)), 30)
   _ = session.reply("1/3 = {device.answer(parsed("1/3"))}")
-  expect session.skip_all().has("4^37 + 4^-4") == is_asked
+  expect skip_all(edit session).has("4^37 + 4^-4") == is_asked
 }
