@@ -1,12 +1,16 @@
 import random
 import ./arithmetic { Arithmetic }
-import ./display { Display, Shortening }
+import ./conversations { open_question, says_keyed, skip_all, start_among }
+import ./display { Display, Reading, Shortening }
 import ./family { Answer }
 import ./machine { Machine }
+import ./report
 import ./samples {
-  alone, double, draw_machine, has_machine, holds_every_number, hp, near, parsed, pocket,
-  system_360, texts, with_rounding,
+  alone, double, draw_candidates, draw_machine, has_machine, holds_every_number, hp, near, parsed,
+  pocket, split_all, system_360, texts, with_rounding,
 }
+import ./session { Session }
+import ./users { User, draw_action }
 
 // Asks until nothing divides the candidates, and returns those that are left.
 fn interrogate(device: Machine, take candidates: List<Group>) -> List<Group> {
@@ -25,6 +29,51 @@ fn interrogate(device: Machine, take candidates: List<Group>) -> List<Group> {
   }
 
   groups
+}
+
+// How many candidates a question would leave, added up over each one that the device might be.
+fn total_left(groups: [Group], text: Str) -> Int {
+  question = parsed(text)
+  parts = split_all(groups, question)
+  var alike = Map<Reading, Int>()
+  for part in parts { alike.get_or_insert(part.reading, 0) += part.group.size() }
+  parts.sum(part => part.group.size() * (alike.get(part.reading) else panic("it was counted")))
+}
+
+// Rule 5 in NOTES.md.
+fn User.judge(self, session: Session) {
+  question = session.question else return
+  text = question.calculation.text
+  survivors = session.evidence.survivors
+  expect not @skipped.has(text)
+  if says_keyed(session) {
+    expect not @has_skipped_keyed
+      and not survivors.any(group => group.top.arithmetic.base.is_decimal())
+    expect text.split_in(ascii_set("+-*/() ")).all(number => {
+      digits = number.replace(".", "")
+      digits.size <= 3 and digits.bytes.all(digit => digit.is_digit())
+    })
+  } else {
+    expect @volunteered.has(text)
+      or survivors.all(group => holds_every_number(group, question.calculation))
+  }
+
+  var built = texts(questions.on_operations(survivors)).filter(other => not @skipped.has(other))
+  var ranks = built.map(other => (total_left(survivors, other), other.size))
+  undivided = family.count(survivors).pow(2)
+  if ranks.all(rank => rank.0 == undivided) and not @has_skipped_keyed {
+    built = texts(questions.on_keyed_numbers(survivors))
+    ranks = built.map(other => (total_left(survivors, other), other.size))
+  }
+
+  match question.purpose {
+    :divide => {
+      rank = (total_left(survivors, text), text.size)
+      expect built.has(text) and rank.0 < undivided and rank == ranks.min()
+    }
+    :catch_outsider | :check_answers | :check_adder =>
+      expect total_left(survivors, text) == undivided and ranks.all(rank => rank.0 == undivided)
+  }
 }
 
 test "a well-known machine is singled out" {
@@ -92,4 +141,50 @@ test "a display's ties are found even if the range is short" {
   }
 
   expect interrogate(device, near(device)) == [alone(device)]
+}
+
+test "whatever is skipped or dropped, each question is the best one, and its numbers are exact" (
+  seed: Int,
+) {
+  set_time_limit(120s)
+  var rng = random.new(seed)
+  device = draw_machine(edit rng)
+  var user = User { device }
+  var session = start_among(draw_candidates(edit rng, device))
+  for _ in 0..rng.below(12) {
+    user.judge(session)
+    user.act(edit session, draw_action(edit rng), edit rng)
+  }
+
+  for number in user.slips { _ = session.reply("drop {number}") }
+
+  // Skipping most questions gets down to the last choices, which are the repeats.
+  skip_chance = if rng.chance(0.25) { 0.9 } else { 0.0 }
+  while session.question is not none {
+    user.judge(session)
+    user.act(edit session, if rng.chance(skip_chance) { :skip } else { :answer }, edit rng)
+  }
+
+  expect has_machine(session.evidence.survivors, device)
+}
+
+test "a question for a base that a slip led to isn't repeated, unless the user supplied it" {
+  device = Machine { ..double, display: hp.display }
+  candidates = (near(hp) + near(device)).filter(
+    group => group.top.arithmetic.guard is :exact
+      and group.top.arithmetic.rounding is :half_up | :half_even
+  )
+  var session = start_among(candidates)
+  _ = session.reply(hp.answer(open_question(session)).text())
+
+  stale = open_question(session)
+  expect not holds_every_number(alone(device), stale)
+  is_volunteered = each(false, true)
+  shown = device.answer(stale).text()
+  _ = session.reply(if is_volunteered { "{stale.text} = {shown}" } else { shown })
+  _ = session.reply("drop 1")
+  expect has_machine(session.evidence.survivors, device)
+
+  expect skip_all(edit session).has(stale.text) == is_volunteered
+  expect report.conclusion(session.evidence, true).contains("may be hidden:\n\n  2. {stale.text}")
 }

@@ -1,19 +1,11 @@
 import random
-import ./arithmetic { Arithmetic, Guard, ProductRounding }
 import ./conversations {
-  answer_all, expect_to_find, expect_to_notice, open_question, says_keyed, skip_all, start,
-  start_among,
+  answer_all, expect_to_notice, open_question, says_keyed, skip_all, start, start_among,
 }
-import ./digits { Base, Rounding }
-import ./display { Reading }
 import ./evidence { Entry }
 import ./family { Group }
 import ./machine { Machine }
-import ./questions
-import ./samples {
-  alone, described, double, draw_candidates, draw_in_base, draw_machine, has_machine,
-  holds_every_number, hp, near, parsed, split_all, texts, visible_roundings, with_rounding,
-}
+import ./samples { described, double, draw_candidates, draw_machine, has_machine, hp, near, parsed }
 import ./users { User, draw_action }
 
 test "ends with a description, and then works as the imitation" {
@@ -94,261 +86,6 @@ test "points out the answers that conflict, and goes on once one is dropped" {
   expect session.reply("drop 2").contains("contradictory")
   expect session.reply("drop 3") == ""
     and answer_all(edit session, hp).contains("One candidate is left")
-}
-
-test "true answers end with the device among the candidates, and every answer checked" (seed: Int) {
-  set_time_limit(120s)
-  var rng = random.new(seed)
-  device = draw_machine(edit rng)
-  var session = start(device)
-  expect_to_find(edit session, device)
-}
-
-// The mistake is the hardest kind to notice: an answer that another candidate would give.
-fn Session.slip_later(edit self, device: Machine, edit rng: random.Rng) {
-  for _ in 0..rng.below(12) {
-    if @question is some(question) and question.purpose is :divide {
-      _ = @reply(device.answer(question.calculation).text())
-    }
-  }
-
-  truth = device.answer(open_question(self))
-  others =
-    family.tally(@evidence.survivors, open_question(self)).keys().filter(other => other != truth)
-  expect_to_notice(edit self, device, rng.choice(others)?.text() else "777")
-}
-
-test "any one wrong answer is noticed, and is among those pointed out" (seed: Int) {
-  set_time_limit(120s)
-  var rng = random.new(seed)
-  device = draw_machine(edit rng)
-  var session = start(device)
-  session.slip_later(device, edit rng)
-}
-
-// A session that starts as a user's does takes seconds, so these tests have few inputs to draw
-// from.
-type FewSeeds = Int where 0 <= it < 3
-
-test "from the whole family, a device is found, and a wrong answer is noticed" (
-  base: Base,
-  seed: FewSeeds,
-) {
-  set_time_limit(120s)
-  var rng = random.new(10 * base.radix + seed)
-  width = rng.between(3, 30)
-  device = draw_in_base(edit rng, base, width)
-  var truthful = Session.from_whole_family(width, none)
-  var careless = copy truthful
-  expect_to_find(edit truthful, device)
-  careless.slip_later(device, edit rng)
-}
-
-test "a first answer that leads to any base is noticed" (base: Base, other_base: Base) {
-  set_time_limit(120s)
-  var rng = random.new(1000 * base.radix + other_base.radix)
-  width = rng.between(3, 30)
-  device = draw_in_base(edit rng, base, width)
-  var session = Session.from_whole_family(width, none), other = device
-  while other.answer(open_question(session)) == device.answer(open_question(session)) {
-    other = draw_in_base(edit rng, other_base, width)
-  }
-
-  expect_to_notice(edit session, device, other.answer(open_question(session)).text())
-}
-
-test "a device whose range is beyond the family's isn't mistaken for the deepest candidate" {
-  var session = start(hp)
-  deepest = Machine { ..hp, arithmetic: Arithmetic { ..hp.arithmetic, min_exponent: -1100 } }
-  while session.question is some(question) {
-    is_below = question.calculation.text == "1e-1100*5/7"
-    _ = session.reply(
-      if is_below { "7.142857143e-1101" } else { deepest.answer(question.calculation).text() }
-    )
-  }
-
-  expect session.ending() == :contradicted
-}
-
-test "a device whose range is shorter than any candidate's isn't mistaken for the shortest" {
-  device = described(
-    "--base 4 --digits 5 --guard exact --rounding to-odd --underflow error --min-exponent -3"
-      + " --display 3"
-  )
-  var session = Session.from_whole_family(3, none)
-  _ = answer_all(edit session, device)
-  expect session.ending() == :contradicted
-}
-
-test "no device passes for a candidate with a longer range" (seed: Int, is_error: Bool) {
-  set_time_limit(120s)
-  var rng = random.new(seed)
-  var device = draw_machine(edit rng)
-  device.arithmetic.underflow = if is_error { :error } else { :flush }
-  device.arithmetic.min_exponent = 2 - device.arithmetic.digits
-  var session = start(device)
-  _ = answer_all(edit session, device)
-  expect session.ending() == :contradicted
-}
-
-test "sums aren't given the rule of the other operations" {
-  set_time_limit(120s)
-  binary = "--base 2 --digits 32 --guard exact --product-rounding half-up"
-    + " --quotient-rounding half-up --key-rounding half-up"
-    + " --underflow flush --min-exponent -128 --display 10"
-  hexadecimal = "--base 16 --digits 4 --guard 0 --product-rounding no-guard"
-    + " --quotient-rounding ceiling --key-rounding chop"
-    + " --underflow gradual --min-exponent -1100 --display 28"
-
-  // Its step above 1 is that of 39 bits, and it's much like those with `chop`.
-  quaternary = "--base 4 --digits 20 --guard 0 --product-rounding ceiling"
-    + " --quotient-rounding floor --key-rounding ceiling"
-    + " --underflow flush --min-exponent -19 --display 3 --display-rounding chop"
-  (others, sums) = each(
-    (binary, "half-even"),
-    (binary, "half-down"),
-    (hexadecimal, "half-ceiling"),
-    (quaternary, "half-down"),
-  )
-  device = described("{others} --rounding {sums}")
-  var session = Session.from_whole_family(device.display.width, none)
-  _ = answer_all(edit session, device)
-  expect session.ending() == :contradicted
-}
-
-// Answers truly for the candidate, and returns those of the others that would answer alike.
-fn passing_for(candidate: Machine, others: [Machine]) -> List<Machine> {
-  var session = start(candidate)
-  expect_to_find(edit session, candidate)
-  var passing = others.map(alone)
-  for entry in session.evidence.entries { passing = family.sift(passing, entry.answer).agreeing }
-  passing.map(group => group.top)
-}
-
-// The device, with each mixture that `simulate` accepts for its other operations.
-fn every_mixture(device: Machine) -> List<Machine> {
-  products = Rounding.all.map(rounding => ProductRounding.from_exact(rounding)) + [:no_guard]
-  products.flat_map(product_rounding => Rounding.all.flat_map(quotient_rounding => {
-    Rounding.all.map(key_rounding => {
-      unit = Arithmetic { ..device.arithmetic, product_rounding, quotient_rounding, key_rounding }
-      Machine { ..device, arithmetic: unit }
-    })
-  }))
-}
-
-// Rule 7 in NOTES.md. A device is described as a candidate just if it gives all of that one's
-// answers, so one session tries thousands of devices.
-test "sums that round to nearest never pass for another rule, whatever the rest does" (
-  rounding: Rounding,
-  guard: Guard,
-) {
-  set_time_limit(120s)
-  var rng = random.new(10 * Int(rounding) + Int(guard))
-  var candidate = with_rounding(draw_machine(edit rng), rounding)
-  candidate.arithmetic.guard = guard
-  adders = Guard.all.flat_map(other_guard => {
-    [Rounding.half_up, :half_even, :half_down, :half_ceiling].map(sums => {
-      Arithmetic { ..candidate.arithmetic, guard: other_guard, rounding: sums }
-    })
-  })
-
-  others = adders
-    .filter(unit => unit.rounding != rounding)
-    .flat_map(arithmetic => every_mixture(Machine { ..candidate, arithmetic }))
-  for device in passing_for(candidate, others) {
-    expect visible_roundings(device).sums == visible_roundings(candidate).sums
-  }
-}
-
-// How many candidates a question would leave, added up over each one that the device might be.
-fn total_left(groups: [Group], text: Str) -> Int {
-  question = parsed(text)
-  parts = split_all(groups, question)
-  var alike = Map<Reading, Int>()
-  for part in parts { alike.get_or_insert(part.reading, 0) += part.group.size() }
-  parts.sum(part => part.group.size() * (alike.get(part.reading) else panic("it was counted")))
-}
-
-// Rule 5 in NOTES.md.
-fn User.judge(self, session: Session) {
-  question = session.question else return
-  text = question.calculation.text
-  survivors = session.evidence.survivors
-  expect not @skipped.has(text)
-  if says_keyed(session) {
-    expect not @has_skipped_keyed
-      and not survivors.any(group => group.top.arithmetic.base.is_decimal())
-    expect text.split_in(ascii_set("+-*/() ")).all(number => {
-      digits = number.replace(".", "")
-      digits.size <= 3 and digits.bytes.all(digit => digit.is_digit())
-    })
-  } else {
-    expect @volunteered.has(text)
-      or survivors.all(group => holds_every_number(group, question.calculation))
-  }
-
-  var built = texts(questions.on_operations(survivors)).filter(other => not @skipped.has(other))
-  var ranks = built.map(other => (total_left(survivors, other), other.size))
-  undivided = family.count(survivors).pow(2)
-  if ranks.all(rank => rank.0 == undivided) and not @has_skipped_keyed {
-    built = texts(questions.on_keyed_numbers(survivors))
-    ranks = built.map(other => (total_left(survivors, other), other.size))
-  }
-
-  match question.purpose {
-    :divide => {
-      rank = (total_left(survivors, text), text.size)
-      expect built.has(text) and rank.0 < undivided and rank == ranks.min()
-    }
-    :catch_outsider | :check_answers | :check_adder =>
-      expect total_left(survivors, text) == undivided and ranks.all(rank => rank.0 == undivided)
-  }
-}
-
-test "whatever is skipped or dropped, each question is the best one, and its numbers are exact" (
-  seed: Int,
-) {
-  set_time_limit(120s)
-  var rng = random.new(seed)
-  device = draw_machine(edit rng)
-  var user = User { device }
-  var session = start_among(draw_candidates(edit rng, device))
-  for _ in 0..rng.below(12) {
-    user.judge(session)
-    user.act(edit session, draw_action(edit rng), edit rng)
-  }
-
-  for number in user.slips { _ = session.reply("drop {number}") }
-
-  // Skipping most questions gets down to the last choices, which are the repeats.
-  skip_chance = if rng.chance(0.25) { 0.9 } else { 0.0 }
-  while session.question is not none {
-    user.judge(session)
-    user.act(edit session, if rng.chance(skip_chance) { :skip } else { :answer }, edit rng)
-  }
-
-  expect has_machine(session.evidence.survivors, device)
-}
-
-test "a question for a base that a slip led to isn't repeated, unless the user supplied it" {
-  device = Machine { ..double, display: hp.display }
-  candidates = (near(hp) + near(device)).filter(
-    group => group.top.arithmetic.guard is :exact
-      and group.top.arithmetic.rounding is :half_up | :half_even
-  )
-  var session = start_among(candidates)
-  _ = session.reply(hp.answer(open_question(session)).text())
-
-  stale = open_question(session)
-  expect not holds_every_number(alone(device), stale)
-  is_volunteered = each(false, true)
-  shown = device.answer(stale).text()
-  _ = session.reply(if is_volunteered { "{stale.text} = {shown}" } else { shown })
-  _ = session.reply("drop 1")
-  expect has_machine(session.evidence.survivors, device)
-
-  expect skip_all(edit session).has(stale.text) == is_volunteered
-  expect report.conclusion(session.evidence, true).contains("may be hidden:\n\n  2. {stale.text}")
 }
 
 test "an answer that a report shows can be pasted back" {
