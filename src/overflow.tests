@@ -1,5 +1,30 @@
+import random
 import server/scenarios
+import ./conversations { answer_all, skip_all, start }
+import ./family { Candidates, Group }
+import ./machine { Machine }
 import ./main { expect_answers, hp_options, three_digits }
+import ./samples { described, draw_machine, has_machine, hp, near, parsed }
+import ./session { Session }
+
+fn start_with_limit(device: Machine, limit: Str) -> Session {
+  candidates = Candidates.new(near(device), Limit.read(limit) else panic("a bad sample"))
+  Session.new(candidates, device.display.width)
+}
+
+// Returns the prompts, up to the end of the questions.
+fn Session.prompts_for(edit self, device: Machine) -> List<Text> {
+  var prompts = List<Text>()
+  while @question is some(question) {
+    prompts.push(@prompt())
+    _ = @reply(device.answer(question.calculation).text())
+  }
+
+  prompts
+}
+
+const short_and_wide = "--base 4 --digits 5 --guard exact --rounding chop --underflow flush"
+  + " --min-exponent -4 --display 30"
 
 test "a limit is shown as it was typed" {
   text = each("1", "1.", "01.0", ".1e1", "2^0", "1.7E+38", "100^9999", "9".repeat(5000))
@@ -77,4 +102,68 @@ test "gradual underflow can round up to the lowest limit" with scenarios {
     ("0.995", "error"),
     ("0", "0"),
   ])
+}
+
+test "an answer that overflows eliminates nothing, and the imitation gives it" {
+  var session = start_with_limit(hp, "1e100")
+  before = session.evidence.survivors
+  expect session.reply("1e60*1e60 = error") == "" and session.evidence.survivors == before
+
+  ending = answer_all(edit session, hp)
+  expect ending.contains("One candidate is left") and ending.contains("\n  1e60*1e60 = error\n")
+  command = ending.lines().last()?.trim().strip_prefix("whatfloat imitate ") else panic("it's last")
+  expect described(command).answer(parsed("1e60*1e60")) == :error
+}
+
+test "an answer that's past the limit gets no imitation" {
+  var session = start_with_limit(hp, "1e100")
+  ending = session.reply("1e60*1e60 = 1e120")
+  expect session.ending() == :contradicted and not ending.contains("whatfloat imitate")
+  expect ending.contains("1. 1e60*1e60 = 1e120, where the other answers allow error\n")
+}
+
+test "candidates differ at the prompt only if some of them stay below the limit" {
+  var session = start_with_limit(hp, "1e100")
+  _ = skip_all(edit session)
+  expect session.reply("2e60*1e60/3") == "error\n"
+  expect session.reply("9.999999999e99 + 9e89").starts_with("9.999999999e99  (other candidates")
+}
+
+test "stopping early gives the limit in the description and the command, but not the table" {
+  var farewell = start_with_limit(hp, "2^127").farewell()
+  for added in ["  Overflow       a result of 2^127 or more is an error\n", " --overflow 2^127"] {
+    expect farewell.contains(added)
+    farewell = farewell.replace(added, "")
+  }
+
+  expect farewell == start(hp).farewell()
+}
+
+test "a limit that no question reaches leaves the questions as they were" (seed: Int) {
+  set_time_limit(120s)
+  var rng = random.new(seed)
+  device = draw_machine(edit rng)
+  var plain = start(device)
+  var limited = start_with_limit(device, if device.display.width < 26 { "1e18" } else { "1e23" })
+  expect limited.prompts_for(device) == plain.prompts_for(device)
+}
+
+test "a device is found even if a question would have reached its limit" {
+  limit = each("1e18", "4^37", "1.89e22")
+  device = described("{short_and_wide} --overflow {limit}")
+  var session = start_with_limit(device, limit)
+  _ = answer_all(edit session, device)
+  expect session.ending() == :identified
+  expect has_machine(session.evidence.survivors, device)
+}
+
+// The decimal rival chops 4^37 to just under that limit, so the question would make a check.
+test "a question isn't asked if one of its numbers overflows" {
+  (limit, is_asked) = each(("4^37", false), ("1.89e22", true))
+  device = described(short_and_wide)
+  rival = described(short_and_wide.replace("base 4", "base 10"))
+  groups = [device, rival].map(top => Group { top, lowest: -4 })
+  var session = Session.new(Candidates.new(groups, Limit.read(limit)), 30)
+  _ = session.reply("1/3 = {device.answer(parsed("1/3"))}")
+  expect skip_all(edit session).has("4^37 + 4^-4") == is_asked
 }
