@@ -4,42 +4,25 @@ None may keep the user waiting for over two seconds.
 
 This takes minutes. Run it with the built program's path in PROGRAM.
 """
-import os
 import pathlib
-import random
 import subprocess
 import sys
 import time
 
 sys.path.append(str(pathlib.Path(__file__).parent.parent / "test"))
-from model import DIGITS, ROUNDINGS, mixtures
+from draws import any_min_exponent, any_mixture, draw_machine, highest_min_exponent, rng
+from user import PROGRAM, options_of
 
-rng = random.Random(1)
 
-
-def draw_machine():
-    """Draws as draw_machine in src/samples.tests does."""
-    base = rng.choice(list(DIGITS))
-    digits = rng.randint(*DIGITS[base])
-    underflow = rng.choice(["flush", "gradual", "error"])
-    shortest = 0 if underflow == "gradual" else 1 - digits
-    rounding = rng.choice(ROUNDINGS)
-    return {
-        "base": base,
-        "digits": digits,
-        "guard": rng.choice([0, 1, 2, 3, "exact"]),
-        "rounding": rounding,
-        **rng.choice(mixtures(base, rounding)),
-        "underflow": underflow,
-        "min-exponent": rng.choice([shortest, shortest - 9, rng.randint(-1100, shortest), -1100]),
-        "display": rng.randint(3, 30),
-        "display-rounding": rng.choice(ROUNDINGS[:3]),
-    }
+def often_at_an_end(m):
+    """Favors the same ranges as draw_machine in src/samples.tests."""
+    highest = highest_min_exponent(m)
+    return rng.choice([highest, highest - 9, any_min_exponent(m), -1100])
 
 
 def simulate(m):
     """Returns the number of questions, and the longest wait for a line in seconds."""
-    command = [os.environ["PROGRAM"], "simulate"] + [f"--{name}={value}" for name, value in m.items()]
+    command = [PROGRAM, "simulate", *options_of(m)]
     count, times = 0, [time.monotonic()]
     with subprocess.Popen(command, text=True, stdout=subprocess.PIPE) as program:
         for line in program.stdout:
@@ -49,7 +32,8 @@ def simulate(m):
     return count, max(later - earlier for earlier, later in zip(times, times[1:]))
 
 
-counts, waits = zip(*(simulate(draw_machine()) for _ in range(600)))
+devices = [draw_machine(mixture=any_mixture, min_exponent=often_at_an_end) for _ in range(600)]
+counts, waits = zip(*map(simulate, devices))
 average = sum(counts) / len(counts)
 print(f"{average:.2f} questions on average, and {max(counts)} at most")
 print(f"The longest wait was {max(waits):.2f} s")

@@ -3,16 +3,14 @@
 import decimal
 import math
 import operator
-import os
-import random
-import subprocess
 from fractions import Fraction
 
 import model
+from draws import any_digits, draw_machine, one_of, rng
 from model import DIGITS, ROUNDINGS
+from user import imitate, options_of
 
 OPERATORS = {"+": operator.add, "-": operator.sub, "*": operator.mul, "/": operator.truediv}
-rng = random.Random(1)
 
 
 def draw_operand(m, leading):
@@ -50,27 +48,21 @@ def value(shown):
 
 
 def compare(m, lines, expected):
-    command = [os.environ["PROGRAM"], "imitate"] + [f"--{name}={value}" for name, value in m.items()]
-    run = subprocess.run(command, input="\n".join(lines), text=True, capture_output=True, check=True)
-    answers = run.stdout.split()
+    answers = imitate(options_of(m), lines)
     assert len(answers) == len(lines)
     for line, answer in zip(lines, answers):
         wanted = expected(line)
         assert value(answer) == value(wanted), (m, line, answer, wanted)
 
 
-def draw_machine(**fixed):
-    base = fixed.get("base", rng.choice(list(DIGITS)))
-    return {
-        "base": base,
-        "digits": rng.choice([*DIGITS[base], rng.randint(*DIGITS[base])]),
-        "guard": rng.choice([0, 1, 2, 3, "exact"]),
-        "rounding": rng.choice(ROUNDINGS),
-        "underflow": rng.choice(["flush", "gradual", "error"]),
-        "min-exponent": rng.choice([0, -9, -99, -1100 if base in (2, 10) else -300]),
-        "display": rng.choice([3, 10, 30, 30]),
-        "display-rounding": rng.choice(ROUNDINGS[:3]),
-    } | fixed
+def draw_extreme(**fixed):
+    """Favors the ends of each option's range, and a display that's wide enough to hide nothing."""
+    favored = {
+        "digits": lambda m: rng.choice([*DIGITS[m["base"]], any_digits(m)]),
+        "min_exponent": lambda m: rng.choice([0, -9, -99, -1100 if m["base"] in (2, 10) else -300]),
+        "display": one_of(3, 10, 30, 30),
+    }
+    return draw_machine(**(favored | fixed))
 
 
 def native(read, show):
@@ -91,7 +83,7 @@ def key_decimal(text):
 OWN_ROUNDINGS = {"product-rounding": ROUNDINGS + ["no-guard"] * 4, "quotient-rounding": ROUNDINGS,
                  "key-rounding": ROUNDINGS}
 for _ in range(800):
-    m = draw_machine()
+    m = draw_extreme()
     m |= {name: rng.choice(words) for name, words in OWN_ROUNDINGS.items() if rng.random() < 0.6}
     lines = [*draw_cases(m), *(draw_nested(m, 3) for _ in range(10))]
     compare(m, lines, lambda line: model.answer(m, line))
@@ -100,12 +92,12 @@ MODES = {"chop": "DOWN", "half-up": "HALF_UP", "half-even": "HALF_EVEN", "floor"
          "ceiling": "CEILING", "half-down": "HALF_DOWN"}
 for name, mode in MODES.items():
     for _ in range(10):
-        m = draw_machine(base=10, guard="exact", rounding=name, underflow="gradual", display=30)
+        m = draw_extreme(base=10, guard="exact", rounding=name, underflow="gradual", display=30)
         decimal.setcontext(decimal.Context(m["digits"], f"ROUND_{mode}", m["min-exponent"]))
         compare(m, list(draw_cases(m)), native(key_decimal, str))
 
 for _ in range(20):
-    m = draw_machine(base=2, digits=53, guard="exact", rounding="half-even", underflow="gradual")
+    m = draw_extreme(base=2, digits=53, guard="exact", rounding="half-even", underflow="gradual")
     m |= {"min-exponent": -1022, "display-rounding": "half-even"}
     compare(m, list(draw_cases(m)), native(float, lambda z: "%.*e" % (m["display"] - 1, z)))
 
@@ -129,7 +121,7 @@ def draw_near_limit(m):
 
 
 for _ in range(300):
-    m = draw_machine(overflow=draw_limit())
+    m = draw_extreme() | {"overflow": draw_limit()}
     m |= {name: rng.choice(words) for name, words in OWN_ROUNDINGS.items() if rng.random() < 0.6}
     lines = [*draw_near_limit(m), *(draw_nested(m, 3) for _ in range(10))]
     compare(m, lines, lambda line: model.answer(m, line))

@@ -1,29 +1,16 @@
 #!/usr/bin/env python3
 """A device that's just past an edge of the family must not be described as the candidate there."""
 import itertools
-import random
 
-import model
-from model import DIGITS, ROUNDINGS
-from user import converse
-
-rng = random.Random(1)
+from draws import between, draw_machine, highest_min_exponent, rng
+from model import DIGITS, ROUNDINGS, mixtures
+from user import converse_as
 
 
-def draw_machine(base, rounding):
-    # With fewer digits than this, four guard digits round to nearest just as the exact sum does.
-    fewest = 5 if rounding == "half-down" else 4
-    digits = rng.randint(max(DIGITS[base][0], fewest), DIGITS[base][1])
-    return {
-        "base": base,
-        "digits": digits,
-        "guard": rng.choice([0, 1, 2, 3, "exact"]),
-        "rounding": rounding,
-        "underflow": rng.choice(["flush", "gradual", "error"]),
-        "min-exponent": rng.randint(-400, -200),
-        "display": rng.randint(3, 30),
-        "display-rounding": rng.choice(ROUNDINGS[:3]),
-    }
+def enough_digits(m):
+    """With fewer digits than these, four guard digits round to nearest just as the exact sum does."""
+    fewest, most = DIGITS[m["base"]]
+    return rng.randint(max(fewest, 5 if m["rounding"] == "half-down" else 4), most)
 
 
 def past_edges(m):
@@ -34,9 +21,8 @@ def past_edges(m):
     most_guard = m["digits"] if m["rounding"].startswith("half") else 150
     if m["rounding"] == "half-down":
         most_guard -= 1
-    shortest = 0 if m["underflow"] == "gradual" else 1 - m["digits"]
     return [
-        {"guard": 4, "min-exponent": shortest},
+        {"guard": 4, "min-exponent": highest_min_exponent(m)},
         {"guard": most_guard},
         {"digits": fewest - 1},
         {"digits": most + 1},
@@ -55,16 +41,11 @@ devices = [dict(zip(OPTIONS, values)) for values in [
 
 # Each edge is tried with each base, and with each rounding.
 for base, rounding in zip(itertools.cycle(DIGITS), rng.sample(ROUNDINGS, len(ROUNDINGS))):
-    m = draw_machine(base, rounding)
+    m = draw_machine(base=base, digits=enough_digits, rounding=rounding, min_exponent=between(-400, -200))
     devices += [m | change for change in past_edges(m)]
 
 # And then with other choices for products, quotients and keyed numbers.
-devices += [m | rng.choice(model.mixtures(m["base"], m["rounding"])[1:]) for m in devices[::5]]
+devices += [m | rng.choice(mixtures(m["base"], m["rounding"])[1:]) for m in devices[::5]]
 
-mistaken = []
-for m in devices:
-    code, report, _ = converse(lambda text: model.answer(m, text), m["display"])
-    if code != 1 or "contradictory" not in report or "whatfloat imitate" in report:
-        mistaken.append(m)
-
+mistaken = [m for m in devices if not converse_as(m).is_contradiction()]
 assert not mistaken, f"{len(mistaken)} devices were mistaken for candidates: {mistaken}"

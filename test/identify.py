@@ -1,12 +1,10 @@
 #!/usr/bin/env python3
 """Plays the user at `ask`, with devices that share no code with it, and runs the imitation it gives."""
 import decimal
-import re
 import struct
-import subprocess
 
 import model
-from user import PROGRAM, converse
+from user import converse, converse_as, imitate
 
 
 def calculator(number, show):
@@ -28,16 +26,14 @@ for name in ["add", "sub", "mul", "truediv", "pow", "neg"]:
 
 
 def identify(device, width, expected):
-    code, report, answers = converse(device, width)
-    assert code == 0 and "One candidate is left" in report and len(answers) <= 26, report
-    command = re.search(r"whatfloat (imitate .*)", report)[1]
-    assert command == f"imitate {expected}", report
+    ending = converse(device, width)
+    assert ending.code == 0 and "One candidate is left" in ending.report, ending.report
+    assert len(ending.answers) <= 26 and ending.imitation() == expected, ending.report
 
     unseen = ["0.1 + 0.2", "1/3 - 0.3333", "(1.7/9.1 - 0.18)*123.456", "1e-20*1e-22/7",
               "-1 - 5e-10", "1 + 1.5e-9"]
-    answers += [(text, device(text)) for text in unseen]
-    shown = subprocess.run([PROGRAM, *command.split()], input="\n".join(text for text, _ in answers),
-                           text=True, capture_output=True, check=True).stdout.split()
+    answers = ending.answers + [(text, device(text)) for text in unseen]
+    shown = imitate(ending.imitation().split(), [text for text, _ in answers])
     assert list(map(decimal.Decimal, shown)) == [decimal.Decimal(answer) for _, answer in answers]
 
 
@@ -63,11 +59,11 @@ for rounding in ["half-ceiling", "half-down"]:
 # These are outside the family: one rounds away from zero, and one has too many digits.
 for context in [decimal.Context(10, decimal.ROUND_UP, Emin=-99), decimal.Context(24, Emin=-99)]:
     decimal.setcontext(context)
-    code, report, _ = converse(calculator(decimal.Decimal, lambda x: str(chopping.plus(x))), 10)
-    assert code == 1 and "contradictory" in report and "whatfloat imitate" not in report, report
+    ending = converse(calculator(decimal.Decimal, lambda x: str(chopping.plus(x))), 10)
+    assert ending.is_contradiction(), ending.report
 
 # So is this one, which adds in a register of double length, as an IBM 7094 does.
 double_length = {"base": 2, "digits": 27, "guard": 27, "rounding": "chop", "underflow": "flush",
                  "min-exponent": -129, "display": 8, "display-rounding": "half-up"}
-code, report, _ = converse(lambda text: model.answer(double_length, text), 8)
-assert code == 1 and "contradictory" in report and "whatfloat imitate" not in report, report
+ending = converse_as(double_length)
+assert ending.is_contradiction(), ending.report

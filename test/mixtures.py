@@ -1,14 +1,11 @@
 #!/usr/bin/env python3
 """A device that mixes roundings is identified, and its imitation does everyday sums as it does."""
-import random
 import re
-import subprocess
 from fractions import Fraction
 
 import model
-from user import PROGRAM, converse
-
-rng = random.Random(1)
+from draws import rng
+from user import converse_as, imitate
 
 
 def draw_everyday_sum():
@@ -17,17 +14,17 @@ def draw_everyday_sum():
 
 
 def identify(m):
-    code, report, _ = converse(lambda text: model.answer(m, text), m["display"])
-    assert code == 0 and "One candidate is left" in report and "Nothing has" not in report, (m, report)
+    ending = converse_as(m)
+    report = ending.report
+    assert ending.code == 0, (m, report)
+    assert "One candidate is left" in report and "Nothing has" not in report, (m, report)
 
-    command = re.search(r"whatfloat (imitate .*)", report)[1]
-    named = dict(re.findall(r"--(product|quotient|key)-rounding (\S+)", command))
+    named = dict(re.findall(r"--(product|quotient|key)-rounding (\S+)", ending.imitation()))
     own = {name: model.rounding_of(m, name) for name in ["product", "quotient", "key"]}
     assert named == {name: word for name, word in own.items() if word != m["rounding"]}, (m, report)
 
     sums = [draw_everyday_sum() for _ in range(300)]
-    shown = subprocess.run([PROGRAM, *command.split()], input="\n".join(sums), text=True,
-                           capture_output=True, check=True).stdout.split()
+    shown = imitate(ending.imitation().split(), sums)
     assert list(map(Fraction, shown)) == [Fraction(model.answer(m, text)) for text in sums], m
 
 

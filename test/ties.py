@@ -1,33 +1,22 @@
 #!/usr/bin/env python3
 """Sums that round to nearest are described with their own rule for ties, or not at all."""
-import random
 import re
 
 import model
+from draws import any_min_exponent, draw_machine, highest_min_exponent, often_fewest_digits, rng
 from model import DIGITS
-from user import converse
+from user import converse_as
 
 INSIDE = ["half-up", "half-even", "half-down", "half-ceiling"]
 OUTSIDE = ["half-floor", "half-odd"]
 TWINS = {"half-down": "chop", "half-ceiling": "ceiling", "half-floor": "floor", "half-odd": "to-odd"}
-rng = random.Random(1)
 
 
-def draw_machine(base, rounding, guard):
+def draw_cramped(base, rounding, guard):
     """Favors few digits, a short range and a narrow display, which leave little room for a tie."""
-    digits = rng.choice([DIGITS[base][0], rng.randint(*DIGITS[base])])
-    underflow = rng.choice(["flush", "gradual", "error"])
-    shortest = 0 if underflow == "gradual" else 1 - digits
-    return {
-        "base": base,
-        "digits": digits,
-        "guard": guard,
-        "rounding": rounding,
-        "underflow": underflow,
-        "min-exponent": rng.choice([shortest, rng.randint(-1100, shortest)]),
-        "display": rng.choice([3, rng.randint(3, 30)]),
-        "display-rounding": rng.choice(["chop", "half-up", "half-even"]),
-    }
+    return draw_machine(base=base, digits=often_fewest_digits, guard=guard, rounding=rounding,
+                        min_exponent=lambda m: rng.choice([highest_min_exponent(m), any_min_exponent(m)]),
+                        display=lambda m: rng.choice([3, rng.randint(3, 30)]))
 
 
 def true_names(m):
@@ -48,19 +37,20 @@ def true_names(m):
 
 
 def is_described_truly(m):
-    code, report, _ = converse(lambda text: model.answer(m, text), m["display"])
+    ending = converse_as(m)
     if not true_names(m):
-        return code == 1 and "contradictory" in report and "whatfloat imitate" not in report
+        return ending.is_contradiction()
 
     # The roundings that are left are in the command, and in the table if there's one.
-    table = re.search(r"^  base .*\n((?:.+\n)+)", report, re.MULTILINE)
+    table = re.search(r"^  base .*\n((?:.+\n)+)", ending.report, re.MULTILINE)
     rows = table[1].splitlines() if table else []
     listed = [word for row in rows for word in row.split()[3].split(",")]
-    return code == 0 and {*listed, *re.findall(r"--rounding (\S+)", report)} == true_names(m)
+    named = re.findall(r"--rounding (\S+)", ending.report)
+    return ending.code == 0 and {*listed, *named} == true_names(m)
 
 
 # With no guard digits, a sum is a tie only if it carries.
-devices = [draw_machine(base, rounding, guard)
+devices = [draw_cramped(base, rounding, guard)
            for base in DIGITS
            for rounding in INSIDE + OUTSIDE
            for guard in [0, rng.choice([1, 2, 3, "exact"])]]
@@ -70,7 +60,7 @@ devices.append({"base": 2, "digits": 31, "guard": 2, "rounding": "half-odd", "un
                 "min-exponent": -1100, "display": 3, "display-rounding": "half-up"})
 
 # Each rule is tried again in each base, with products and quotients that don't show it.
-devices += [draw_machine(base, rounding, rng.choice([0, 1, 2, 3, "exact"]))
+devices += [draw_cramped(base, rounding, rng.choice([0, 1, 2, 3, "exact"]))
             | rng.choice([mixture for mixture in model.mixtures(base, rounding)
                           if rounding not in (mixture["product-rounding"], mixture["quotient-rounding"])])
             for base in DIGITS
@@ -78,7 +68,7 @@ devices += [draw_machine(base, rounding, rng.choice([0, 1, 2, 3, "exact"]))
 
 # Here it's shown by one other operation, or by none.
 CHOPPED = {f"{name}-rounding": "chop" for name in ["product", "quotient", "key"]}
-devices += [draw_machine(2, rounding, 0) | CHOPPED | {option: rounding}
+devices += [draw_cramped(2, rounding, 0) | CHOPPED | {option: rounding}
             for rounding in TWINS
             for option in [*CHOPPED, "rounding"]]
 
