@@ -72,7 +72,7 @@ fn are_mixed(devices: [Machine]) -> Bool {
   devices.any(device => visible_roundings(device) != first)
 }
 
-// Rules 7 and 8 in NOTES.md.
+// Rule 7 in NOTES.md.
 test "the questions tell every two mixtures apart, at every precision and with any guards" (
   base: Base,
   underflow: Underflow,
