@@ -69,6 +69,19 @@ test "skipping a check of keyed numbers leaves their answer unchecked" {
   expect ending.contains("may be hidden:\n\n  {number}. {first.text} = ")
 }
 
+test "a pasted question on keyed numbers is still one when it's repeated" {
+  device = described("{single} {single_range}")
+  var session = start_at_keyed_numbers(device), headed = List<Text>()
+  pasted = open_question(session)
+  _ = session.reply("{pasted.text} = {device.answer(pasted)}")
+  while session.question is some(question) {
+    if says_keyed(session) { headed.push(question.calculation.text) }
+    _ = session.reply("skip")
+  }
+
+  expect headed == [pasted.text]
+}
+
 test "keyed numbers wait until no decimal candidate is left" {
   device = Machine { ..double, display: hp.display }
   var chopping = device

@@ -4,7 +4,7 @@ import ./conversations { answer_all, open_question, start, start_among }
 import ./evidence { Entry }
 import ./family { Answer }
 import ./report
-import ./samples { draw_candidates, draw_machine, hp, parsed }
+import ./samples { draw_candidates, draw_machine, hp, parsed, system_360 }
 import ./session { Session, record_directly }
 import ./users { User, draw_action }
 
@@ -111,6 +111,14 @@ test "pasting a report with its numbers, or more than once, is the same as pasti
   var continued = copy session
   for list in session.reported_lists() { continued.paste(list) }
   expect continued == session
+}
+
+test "a finished session's answers leave nothing to ask, not even about the adder" {
+  device = each(hp, system_360)
+  var finished = start(device), resumed = start(device)
+  _ = answer_all(edit finished, device)
+  resumed.paste(finished.reported_lists()[0])
+  expect resumed.ending() == :identified
 }
 
 test "a slip that's supplied twice is still noticed" {
